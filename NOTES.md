@@ -1,0 +1,26 @@
+# Notes
+
+## Open questions about the spec
+- **What is the reserve for failures?** The spec doesn't say. Here each host keeps a percentage of
+  its cores, memory and disk free, and 100 makes it a spare. That is not a simulated failover: the
+  reserve may be left on any of the host's sockets, and a host whose guests already reach into its
+  reserve is pointed out, but other hosts don't keep more to make up for it.
+- **Which reason gets a core that is stranded for several?** The first of fragmentation, memory,
+  disk and policy. So memory that is free on the wrong socket counts as memory. On a host under
+  maintenance, every free core counts as policy, and none as reserve.
+- **May hosts be overcommitted?** Not here, since the cores could then not add up to the total.
+  Guests that exceed their host are refused as bad input. An operator who overcommits lists the
+  cores that may be handed out.
+
+## Rules that must always hold
+1. For any one size, a host's used, reserved, sellable and stranded cores add up exactly to its
+   total, and each stranded core has exactly one reason.
+2. Every machine that is called sellable really fits, along with the others: on one host, with its
+   memory on the same sockets as its cores. Free space on different hosts is never combined.
+3. Nothing is sold out of the reserve, or on a host under maintenance.
+4. No room is hidden: a host could not sell one machine more than is reported.
+5. Counts for different sizes are alternatives, and are never added together.
+6. A cluster with more to sell never ranks below one with less.
+7. Input that is damaged or contradicts itself is refused, and never turned into a report.
+
+## Other rules
