@@ -1,4 +1,6 @@
 import ./hosts { Amount, Host, Percent, Pool, Socket }
+import ./sizes { MachineSize, Positive }
+import ./spread { Span }
 
 // Returns an empty host. Each socket is given as its cores and its memory.
 pub fn host_of(sockets: [(Amount, Amount)], disk: Amount = 1000, reserve: Percent = 0) -> Host {
@@ -8,4 +10,52 @@ pub fn host_of(sockets: [(Amount, Amount)], disk: Amount = 1000, reserve: Percen
     disk: Pool(disk),
     reserve_percent: reserve,
   }
+}
+
+pub fn size_of(
+  cores: Positive,
+  memory: Positive,
+  disk: Amount = 0,
+  sockets: Span = 1,
+) -> MachineSize {
+  MachineSize { name: "size", cores, memory, disk, sockets }
+}
+
+pub type Few = Int where 0 <= it <= 9
+pub type OneToThree = Int where 1 <= it <= 3
+
+// A host and a size whose numbers are so small that each constraint often decides the answer.
+pub data SmallHost {
+  sockets: [SmallSocket; 3],
+  socket_count: OneToThree,
+  disk: SmallPool,
+  reserve_tenths: Few,
+  is_marked: Bool,
+}
+
+pub data SmallSocket { cores: SmallPool, memory: SmallPool }
+pub data SmallPool { free: Few, used: Few }
+pub data SmallSize { cores: OneToThree, memory: OneToThree, disk: Few, sockets: OneToThree }
+
+fn SmallPool.pool(self) -> Pool {
+  var pool = Pool(@free + @used)
+  pool.occupy(@used, :cores) catch _ { panic("the total includes what's used") }
+  pool
+}
+
+pub fn SmallHost.host(self) -> Host {
+  Host {
+    name: "host",
+    sockets: @sockets[..@socket_count].map(each_socket => Socket {
+      cores: each_socket.cores.pool(),
+      memory: each_socket.memory.pool(),
+    }),
+    disk: @disk.pool(),
+    reserve_percent: @reserve_tenths * 10,
+    maintenance: if @is_marked { ["fan"] } else { [] },
+  }
+}
+
+pub fn SmallSize.machine_size(self) -> MachineSize {
+  size_of(@cores * @sockets, @memory * @sockets, @disk, @sockets)
 }
