@@ -1,0 +1,121 @@
+// Turns the four input files into a fleet, and refuses any that contradict each other.
+import csv
+import ./hosts { Amount, Host, Percent, Pool, Socket }
+import ./rows { BadInput, BadRow, Name, read_rows }
+import ./sizes { MachineSize, Positive, splits_evenly }
+import ./spread { Span }
+
+// The text of each file.
+pub data Files { hosts: Text, sizes: Text }
+
+pub data Cluster { name: Text, hosts: List<Host> }
+
+// Everything is in the order in which the files first name it.
+pub data Fleet { clusters: List<Cluster>, sizes: List<MachineSize> }
+
+pub fn parse_fleet(files: Files) -> Fleet {
+  var roster = Roster {}
+  read_rows<HostRow>("hosts.csv", files.hosts, row => roster.add_host(row))
+  Fleet { clusters: into_clusters(roster), sizes: parse_sizes(files.sizes) }
+}
+
+// A cell with a number for each socket, such as 32+32.
+data PerSocket { amounts: List<Amount> }
+
+PerSocket is Shown {
+  fn text(self) -> Text { @amounts.map(amount => "{amount}").join("+") }
+}
+
+PerSocket is FromText {
+  misfit = "must be whole numbers from 0 to 4294967295, joined by +"
+
+  fn read(text: Str) -> PerSocket? {
+    var amounts = List<Amount>()
+    for digits in text.split('+') {
+      amounts.push(try Amount.of(try digits.trim().parse_digits(10)))
+    }
+
+    PerSocket { amounts }
+  }
+}
+
+data HostRow {
+  host: Name,
+  cluster: Name,
+  cores: PerSocket,
+  memory_mib: PerSocket,
+  disk_gib: Amount,
+  reserve_percent: Percent,
+}
+
+HostRow is csv.Csv
+
+// The hosts by name, while the files are being read.
+type Roster { hosts: Map<Text, Member> = Map() }
+data Member { cluster: Text, host: Host }
+
+fn Roster.add_host(edit self, row: HostRow) {
+  if @hosts.has(row.host) {
+    fail BadRow { message: "host \"{row.host}\" is listed twice" }
+  }
+
+  cores = row.cores.amounts
+  memory = row.memory_mib.amounts
+  if cores.size != memory.size {
+    fail BadRow { message: "cores and memory_mib must each have one number for every socket" }
+  }
+
+  host = Host {
+    name: row.host,
+    sockets: List.filled_by(cores.size, at => Socket {
+      cores: Pool(cores[at]),
+      memory: Pool(memory[at]),
+    }),
+    disk: Pool(row.disk_gib),
+    reserve_percent: row.reserve_percent,
+  }
+
+  @hosts[row.host] = Member { cluster: row.cluster, host }
+}
+
+fn into_clusters(roster: Roster) -> List<Cluster> {
+  var clusters = Map<Text, Cluster>()
+  for _, member in roster.hosts {
+    edit cluster =
+      clusters.get_or_insert_by(member.cluster, () => Cluster { name: member.cluster, hosts: [] })
+    cluster.hosts.push(member.host)
+  }
+
+  clusters.values()
+}
+
+data SizeRow { size: Name, sockets: Span, cores: Positive, memory_mib: Positive, disk_gib: Amount }
+
+SizeRow is csv.Csv
+
+fn parse_sizes(text: Str) -> List<MachineSize> {
+  var on_sale = Map<Text, MachineSize>()
+  read_rows<SizeRow>("sizes.csv", text, row => {
+    if on_sale.has(row.size) {
+      fail BadRow { message: "size \"{row.size}\" is listed twice" }
+    }
+
+    if not (splits_evenly(row.cores, row.sockets) and splits_evenly(row.memory_mib, row.sockets)) {
+      fail BadRow { message: "cores and memory_mib must divide evenly over {row.sockets} sockets" }
+    }
+
+    on_sale[row.size] = MachineSize {
+      name: row.size,
+      cores: row.cores,
+      memory: row.memory_mib,
+      disk: row.disk_gib,
+      sockets: row.sockets,
+    }
+  })
+
+  if on_sale.is_empty() {
+    fail BadInput { file: "sizes.csv", line: none, message: "no size is on sale" }
+  }
+
+  on_sale.values()
+}
