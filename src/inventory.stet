@@ -1,12 +1,12 @@
 // Turns the four input files into a fleet, and refuses any that contradict each other.
 import csv
-import ./hosts { Amount, Host, Percent, Pool, Socket }
+import ./hosts { Amount, Host, Overcommitted, Percent, Pool, Socket }
 import ./rows { BadInput, BadRow, Name, read_rows }
 import ./sizes { MachineSize, Positive, splits_evenly }
 import ./spread { Span }
 
 // The text of each file.
-pub data Files { hosts: Text, sizes: Text }
+pub data Files { hosts: Text, guests: Text, maintenance: Text, sizes: Text }
 
 pub data Cluster { name: Text, hosts: List<Host> }
 
@@ -16,6 +16,8 @@ pub data Fleet { clusters: List<Cluster>, sizes: List<MachineSize> }
 pub fn parse_fleet(files: Files) -> Fleet {
   var roster = Roster {}
   read_rows<HostRow>("hosts.csv", files.hosts, row => roster.add_host(row))
+  read_rows<GuestRow>("guests.csv", files.guests, row => roster.add_guest(row))
+  read_rows<MarkRow>("maintenance.csv", files.maintenance, row => roster.add_mark(row))
   Fleet { clusters: into_clusters(roster), sizes: parse_sizes(files.sizes) }
 }
 
@@ -50,8 +52,23 @@ data HostRow {
 
 HostRow is csv.Csv
 
+data GuestRow {
+  guest: Name,
+  host: Name,
+  socket: PerSocket,
+  cores: PerSocket,
+  memory_mib: PerSocket,
+  disk_gib: Amount,
+}
+
+GuestRow is csv.Csv
+
+data MarkRow { host: Name, reason: Text }
+
+MarkRow is csv.Csv
+
 // The hosts by name, while the files are being read.
-type Roster { hosts: Map<Text, Member> = Map() }
+type Roster { hosts: Map<Text, Member> = Map(), guests: Set<Text> = Set() }
 data Member { cluster: Text, host: Host }
 
 fn Roster.add_host(edit self, row: HostRow) {
@@ -77,6 +94,49 @@ fn Roster.add_host(edit self, row: HostRow) {
 
   @hosts[row.host] = Member { cluster: row.cluster, host }
 }
+
+fn Roster.add_guest(edit self, row: GuestRow) {
+  if @guests.has(row.guest) {
+    fail BadRow { message: "guest \"{row.guest}\" is listed twice" }
+  }
+
+  @guests.add(row.guest)
+  edit member = @hosts.get(row.host) else fail unknown_host(row.host)
+  edit host = member.host
+  sockets = row.socket.amounts
+  if row.cores.amounts.size != sockets.size or row.memory_mib.amounts.size != sockets.size {
+    fail BadRow { message: "cores and memory_mib must each have one number for every socket" }
+  }
+
+  for at, number in sockets {
+    if number >= host.sockets.size {
+      fail BadRow { message: "host \"{row.host}\" has no socket {number} (the first is 0)" }
+    }
+
+    edit socket = host.sockets[number]
+    {
+      socket.cores.occupy(row.cores.amounts[at], :cores)
+      socket.memory.occupy(row.memory_mib.amounts[at], :memory)
+    } catch e {
+      fail no_space(row, "socket {number} of host", e)
+    }
+  }
+
+  host.disk.occupy(row.disk_gib, :disk) catch e { fail no_space(row, "host", e) }
+}
+
+fn no_space(row: GuestRow, place: Str, lack: Overcommitted) -> BadRow {
+  need = "guest \"{row.guest}\" uses {lack.wanted} {lack.resource.unit}"
+  BadRow { message: "{need}, but {place} \"{row.host}\" has only {lack.free} left" }
+}
+
+// A mark on an unknown host is refused, since a mistyped name would leave the real host on sale.
+fn Roster.add_mark(edit self, row: MarkRow) {
+  edit member = @hosts.get(row.host) else fail unknown_host(row.host)
+  member.host.maintenance.push(row.reason)
+}
+
+fn unknown_host(name: Str) -> BadRow { BadRow { message: "host \"{name}\" isn't in hosts.csv" } }
 
 fn into_clusters(roster: Roster) -> List<Cluster> {
   var clusters = Map<Text, Cluster>()

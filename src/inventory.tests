@@ -1,6 +1,13 @@
-fn files(host_rows: Str = "a,east,8+4,64+32,100,10", size_rows: Str = "small,1,2,8,10") -> Files {
+fn files(
+  host_rows: Str = "a,east,8+4,64+32,100,10",
+  size_rows: Str = "small,1,2,8,10",
+  guest_rows: Str = "",
+  mark_rows: Str = "",
+) -> Files {
   Files {
     hosts: "host,cluster,cores,memory_mib,disk_gib,reserve_percent\n{host_rows}",
+    guests: "guest,host,socket,cores,memory_mib,disk_gib\n{guest_rows}",
+    maintenance: "host,reason\n{mark_rows}",
     sizes: "size,sockets,cores,memory_mib,disk_gib\n{size_rows}",
   }
 }
@@ -43,3 +50,39 @@ test "bad sizes are refused" {
   expect problem_in(files(size_rows: each("s,2,3,4,1", "s,2,4,3,1", "s,2,1,4,1")))
     == "sizes.csv:2: cores and memory_mib must divide evenly over 2 sockets"
 }
+
+test "guests use the sockets that they name" {
+  fleet = parse_fleet(files(guest_rows: "g1,a,0,2,8,10\ng2,a,1+0,4+1,30+5,20"))
+  host = fleet.clusters[0].hosts[0]
+  expect host.sockets.map(socket => (socket.cores.used, socket.memory.used)) == [(3, 13), (4, 30)]
+  expect host.disk.used == 30
+}
+
+fn guest_problem(guest_rows: Str) -> Text { problem_in(files(guest_rows: guest_rows)) }
+
+test "bad guests are refused" {
+  expect guest_problem("g,a,0,1,1,1\ng,a,1,1,1,1") == `guests.csv:3: guest "g" is listed twice`
+  expect guest_problem("g,b,0,1,1,1") == `guests.csv:2: host "b" isn't in hosts.csv`
+  expect guest_problem("g,a,2,1,1,1") == `guests.csv:2: host "a" has no socket 2 (the first is 0)`
+  expect guest_problem(each("g,a,0+1,2,1+1,1", "g,a,0+1,1+1,2,1", "g,a,0,1+1,1+1,1"))
+    == "guests.csv:2: cores and memory_mib must each have one number for every socket"
+}
+
+test "guests that exceed a socket or a disk are refused" {
+  expect guest_problem("g,a,1,3,1,1\nh,a,1,2,1,1")
+    == `guests.csv:3: guest "h" uses 2 cores, but socket 1 of host "a" has only 1 left`
+  expect guest_problem("g,a,1,1,33,1")
+    == `guests.csv:2: guest "g" uses 33 MiB of memory, but socket 1 of host "a" has only 32 left`
+  expect guest_problem("g,a,1,1,1,101")
+    == `guests.csv:2: guest "g" uses 101 GiB of disk, but host "a" has only 100 left`
+}
+
+test "a host may have several marks, and a mark needs no reason" {
+  fleet = parse_fleet(files(mark_rows: "a,\na,bad fan"))
+  expect fleet.clusters[0].hosts[0].maintenance == ["", "bad fan"]
+}
+
+expect problem_in(files(mark_rows: "A,fan")) == `maintenance.csv:2: host "A" isn't in hosts.csv`
+
+expect problem_in(Files { ..files(), guests: "" })
+  == `guests.csv:0: the header has no column "guest"`
