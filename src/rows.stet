@@ -3,6 +3,10 @@ import csv
 
 pub data BadInput { file: Text, line: Int?, message: Text }
 
+pub fn BadInput.describe(self) -> Text {
+  if @line is some(line) { "{@file}:{line}: {@message}" } else { "{@file}: {@message}" }
+}
+
 // What a row's handler fails with. `read_rows` adds the file and the line.
 pub data BadRow { message: Text }
 

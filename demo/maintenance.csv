@@ -1,0 +1,2 @@
+host,reason
+e3,firmware update

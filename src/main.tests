@@ -1,0 +1,65 @@
+// These tests run the real main on a simulated machine that holds the demo fleet.
+import server/scenarios { CommandResult, run_command, write_file }
+
+const demo_hosts: Str = embed "../demo/hosts.csv"
+const demo_guests: Str = embed "../demo/guests.csv"
+const demo_maintenance: Str = embed "../demo/maintenance.csv"
+const demo_sizes: Str = embed "../demo/sizes.csv"
+
+fn with_demo(scene: fn()) {
+  scenarios.run(
+    main,
+    autostart: false,
+    files: [
+      ("demo/hosts.csv", demo_hosts),
+      ("demo/guests.csv", demo_guests),
+      ("demo/maintenance.csv", demo_maintenance),
+      ("demo/sizes.csv", demo_sizes),
+    ],
+    scene,
+  )
+}
+
+const headline = """
+  Free cores: 364 of 512, on 7 hosts.
+  Sizes are alternatives for the same cores, so don't add them. Counts after "machines" are cores.
+
+  """
+
+fn printed(text: Str) -> CommandResult { CommandResult { stdout: "{text}\n" } }
+
+fn refused(exit_code: u8, message: Str) -> CommandResult {
+  CommandResult { exit_code, stderr: "stranded: {message}\n" }
+}
+
+test "sizes are listed side by side, with no total" with scenarios {
+  with_demo(() => {
+    expect run_command("sizes demo") == printed("""
+      {headline}
+      size   machines  total  used  reserved  sellable  stranded  fragmentation  memory  disk  policy
+      small        67    512   148       105       134       125              0      19    39      67
+      large         6    512   148       105        96       163             43      16    48      56
+      huge          1    512   148       105        64       195            139       0     0      56
+      """)
+  })
+}
+
+test "a reserve that guests reach into is pointed out" with scenarios {
+  with_demo(() => {
+    write_file("demo/guests.csv", "{demo_guests}extra,n2,0,1,1,1\n")
+    expect run_command("sizes demo").stdout.lines()[1]
+      == "Guests already use part of the reserve on 1 host."
+  })
+}
+
+test "bad or missing input prints no report" with scenarios {
+  with_demo(() => {
+    expect run_command("sizes x") == refused(2, `"x/hosts.csv": no such file or folder`)
+    expect run_command("sizes").exit_code == 2
+    write_file("demo/maintenance.csv", "host,reason\ne9,\n")
+    expect run_command("sizes demo")
+      == refused(1, `maintenance.csv:2: host "e9" isn't in hosts.csv`)
+    write_file("demo/guests.csv", "")
+    expect run_command("sizes demo") == refused(1, `guests.csv: the header has no column "guest"`)
+  })
+}
