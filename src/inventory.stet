@@ -21,6 +21,19 @@ pub fn parse_fleet(files: Files) -> Fleet {
   Fleet { clusters: into_clusters(roster), sizes: parse_sizes(files.sizes) }
 }
 
+// `kind` is what was asked for, such as "size".
+pub data UnknownName { kind: Text, name: Text, choices: List<Text> }
+
+pub fn UnknownName.describe(self) -> Text {
+  "there's no {@kind} \"{@name}\" (the choices are: {@choices.join(", ")})"
+}
+
+pub fn Fleet.keep_only_size(edit self, name: Str) {
+  choices = @sizes.map(size => size.name)
+  if not choices.has(name) { fail UnknownName { kind: "size", name, choices } }
+  @sizes.retain(size => size.name == name)
+}
+
 // A cell with a number for each socket, such as 32+32.
 data PerSocket { amounts: List<Amount> }
 

@@ -63,3 +63,28 @@ test "bad or missing input prints no report" with scenarios {
     expect run_command("sizes demo") == refused(1, `guests.csv: the header has no column "guest"`)
   })
 }
+
+test "clusters are ranked for one size" with scenarios {
+  with_demo(() => {
+    expect run_command("clusters demo --size large") == printed("""
+      {headline}
+      large: 16 cores and 65536 MiB on 1 socket, with 200 GiB of disk
+      rank  cluster  machines  total  used  reserved  sellable  stranded  fragmentation  memory  disk  policy
+      1     west            6    192    64        20        96        12             12       0     0       0
+      2     east            0    192    80        14         0        98             26      16     0      56
+      3     north           0    128     4        71         0        53              5       0    48       0
+      """)
+    expect run_command("clusters demo --size Large")
+      == refused(2, `there's no size "Large" (the choices are: small, large, huge)`)
+  })
+}
+
+test "each size gets a ranking of its own" with scenarios {
+  with_demo(() => {
+    parts = ["small", "large", "huge"].map(size => {
+      run_command("clusters demo --size {size}").stdout.replace(headline, "")
+    })
+
+    expect run_command("clusters demo").stdout == headline + parts.join("")
+  })
+}

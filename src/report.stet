@@ -1,14 +1,40 @@
 // Lays out the reports.
+import io
+import printf
 import unicode { Align }
-import ./inventory { Fleet }
+import ./inventory { Cluster, Fleet }
+import ./ranking
 import ./room { Room }
+import ./sizes { MachineSize }
 
-// One row for each size, over the whole fleet.
-pub fn by_size(fleet: Fleet) -> Text {
+pub type View = sizes | clusters
+
+// Passes the report to `add` a table at a time, so that only one is in memory.
+pub fn write(fleet: Fleet, view: View, add: fn([u8]) fails io.Error) {
+  add(headline(fleet))
+  if view == :sizes {
+    return add("\n" + aligned(["size"] + count_columns, size_lines(fleet)))
+  }
+
+  header = ["rank", "cluster"] + count_columns
+  for size in fleet.sizes {
+    add("\n{title(size)}\n")
+    add(aligned(header, cluster_lines(fleet.clusters, size)))
+  }
+}
+
+fn size_lines(fleet: Fleet) -> List<List<Text>> {
   all_hosts = fleet.clusters.flat_map(cluster => cluster.hosts)
-  lines = fleet.sizes.map(size => [size.name] + counts(room.on_hosts(all_hosts, size)))
-  header = ["size"] + count_columns
-  "{headline(fleet)}\n{aligned(header, lines)}"
+  fleet.sizes.map(size => [size.name] + counts(room.on_hosts(all_hosts, size)))
+}
+
+fn cluster_lines(clusters: [Cluster], size: MachineSize) -> List<List<Text>> {
+  var lines = List<List<Text>>()
+  for at, standing in ranking.rank(clusters, size) {
+    lines.push(["{at + 1}", standing.cluster] + counts(standing.room))
+  }
+
+  lines
 }
 
 const count_columns: List<Text> = [
@@ -39,6 +65,13 @@ fn aligned(header: List<Text>, take lines: List<List<Text>>) -> Text {
   } else {
     Align.left
   }))
+}
+
+fn title(size: MachineSize) -> Text {
+  name = printf.replace_control_chars(size.name)
+  cores = size.cores.with_noun("core", "cores")
+  sockets = size.sockets.with_noun("socket", "sockets")
+  "{name}: {cores} and {size.memory} MiB on {sockets}, with {size.disk} GiB of disk"
 }
 
 // What a dashboard would show, and how to read the tables.
