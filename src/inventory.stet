@@ -34,6 +34,12 @@ pub fn Fleet.keep_only_size(edit self, name: Str) {
   @sizes.retain(size => size.name == name)
 }
 
+pub fn Fleet.keep_only_cluster(edit self, name: Str) {
+  choices = @clusters.map(cluster => cluster.name)
+  if not choices.has(name) { fail UnknownName { kind: "cluster", name, choices } }
+  @clusters.retain(cluster => cluster.name == name)
+}
+
 // A cell with a number for each socket, such as 32+32.
 data PerSocket { amounts: List<Amount> }
 

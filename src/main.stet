@@ -13,15 +13,22 @@ data Options { command: Command }
 type Command =
   | sizes(folder: cli.File)                     // compare the sizes on sale, over the whole fleet
   | clusters(folder: cli.File, ClusterOptions)  // rank the clusters by sellable room, for each size
+  | hosts(folder: cli.File, HostOptions)        // show what fits on each host, for each size
 
 data ClusterOptions {
   size: Text?,  // show only this size
 }
 
+data HostOptions {
+  size: Text?,     // show only this size
+  cluster: Text?,  // show only this cluster's hosts
+}
+
 Options is cli.Cli { command as "COMMAND" }
 ClusterOptions is cli.Cli { size as "--size NAME" }
+HostOptions is cli.Cli { size as "--size NAME", cluster as "--cluster NAME" }
 
-fn read_fleet(folder: Path, size: Text?) -> Fleet {
+fn read_fleet(folder: Path, size: Text? = none, cluster: Text? = none) -> Fleet {
   var fleet = inventory.parse_fleet(Files {
     hosts: io.read_text("{folder}/hosts.csv"),
     guests: io.read_text("{folder}/guests.csv"),
@@ -30,14 +37,16 @@ fn read_fleet(folder: Path, size: Text?) -> Fleet {
   })
 
   if size is some(name) { fleet.keep_only_size(name) }
+  if cluster is some(name) { fleet.keep_only_cluster(name) }
   fleet
 }
 
 // Returns the part of the fleet that the command asks about, and the view of it.
 fn prepare(command: Command) -> (Fleet, View) {
   match command {
-    :sizes(folder) => (read_fleet(folder.path(), none), :sizes)
-    :clusters(folder, only) => (read_fleet(folder.path(), only.size), :clusters)
+    :sizes(folder) => (read_fleet(folder.path()), :sizes)
+    :clusters(folder, only) => (read_fleet(folder.path(), only.size), :each_size(:clusters))
+    :hosts(folder, only) => (read_fleet(folder.path(), only.size, only.cluster), :each_size(:hosts))
   }
 }
 

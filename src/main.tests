@@ -88,3 +88,49 @@ test "each size gets a ranking of its own" with scenarios {
     expect run_command("clusters demo").stdout == headline + parts.join("")
   })
 }
+
+test "hosts are listed one by one" with scenarios {
+  with_demo(() => {
+    expect run_command("hosts demo --size large") == printed("""
+      {headline}
+      large: 16 cores and 65536 MiB on 1 socket, with 200 GiB of disk
+      cluster  host  machines  total  used  reserved  sellable  stranded  fragmentation  memory  disk  policy  note
+      east     e1           0     64    40         7         0        17             17       0     0       0
+      east     e2           0     64    32         7         0        25              9      16     0       0
+      east     e3           0     64     8         0         0        56              0       0     0      56  maintenance: firmware update
+      west     w1           4     96    16        10        64         6              6       0     0       0
+      west     w2           2     96    48        10        32         6              6       0     0       0
+      north    n1           0     64     4         7         0        53              5       0    48       0
+      north    n2           0     64     0        64         0         0              0       0     0       0
+      """)
+  })
+}
+
+test "one cluster's hosts can be shown, with their notes" with scenarios {
+  with_demo(() => {
+    write_file("demo/guests.csv", "{demo_guests}extra,n2,0,1,1,1\n")
+    write_file("demo/maintenance.csv", "host,reason\nn1,\n")
+    lines =
+      run_command("hosts demo --size small --cluster north").stdout.lines().map(line => "{line}")
+    expect lines[0] == "Free cores: 123 of 128, on 2 hosts."
+    expect lines.last_items(2).map(line => line.words().list().join(" ")) == [
+      "north n1 0 64 4 0 0 60 0 0 0 60 maintenance",
+      "north n2 0 64 1 63 0 0 0 0 0 0 reserve is short",
+    ]
+
+    expect run_command("hosts demo --cluster south")
+      == refused(2, `there's no cluster "south" (the choices are: east, west, north)`)
+  })
+}
+
+test "names can't send control codes to the terminal" with scenarios {
+  with_demo(() => {
+    write_file("demo/sizes.csv", "{demo_sizes}a\u{1b}[2J,1,1,1,1\n")
+    write_file("demo/hosts.csv", "{demo_hosts}h\u{1b}[2J,c\u{1b}[2J,1,1,1,0\n")
+    for command in ["sizes demo", "clusters demo", "hosts demo", "hosts demo --size x"] {
+      outcome = run_command(command)
+      shown = outcome.stdout + outcome.stderr
+      expect shown.contains("[2J") and not shown.contains("\u{1b}")
+    }
+  })
+}

@@ -2,24 +2,40 @@
 import io
 import printf
 import unicode { Align }
+import ./hosts { Host }
 import ./inventory { Cluster, Fleet }
 import ./ranking
 import ./room { Room }
 import ./sizes { MachineSize }
 
-pub type View = sizes | clusters
+pub type View = sizes | each_size(Level)
+pub type Level = clusters | hosts
 
 // Passes the report to `add` a table at a time, so that only one is in memory.
 pub fn write(fleet: Fleet, view: View, add: fn([u8]) fails io.Error) {
   add(headline(fleet))
-  if view == :sizes {
-    return add("\n" + aligned(["size"] + count_columns, size_lines(fleet)))
+  match view {
+    :sizes => add("\n" + aligned(size_header(), size_lines(fleet)))
+    :each_size(level) => for size in fleet.sizes {
+      add("\n{title(size)}\n")
+      add(aligned(level.header(), level.lines(fleet.clusters, size)))
+    }
   }
+}
 
-  header = ["rank", "cluster"] + count_columns
-  for size in fleet.sizes {
-    add("\n{title(size)}\n")
-    add(aligned(header, cluster_lines(fleet.clusters, size)))
+fn size_header() -> List<Text> { ["size"] + count_columns }
+
+fn Level.header(self) -> List<Text> {
+  match self {
+    :clusters => ["rank", "cluster"] + count_columns
+    :hosts => ["cluster", "host"] + count_columns + ["note"]
+  }
+}
+
+fn Level.lines(self, clusters: [Cluster], size: MachineSize) -> List<List<Text>> {
+  match self {
+    :clusters => cluster_lines(clusters, size)
+    :hosts => host_lines(clusters, size)
   }
 }
 
@@ -35,6 +51,21 @@ fn cluster_lines(clusters: [Cluster], size: MachineSize) -> List<List<Text>> {
   }
 
   lines
+}
+
+fn host_lines(clusters: [Cluster], size: MachineSize) -> List<List<Text>> {
+  clusters.flat_map(cluster => cluster.hosts.map(host => {
+    [cluster.name, host.name] + counts(room.on_host(host, size)) + [note(host)]
+  }))
+}
+
+fn note(host: Host) -> Text {
+  if host.is_in_service() {
+    return if host.is_short_of_reserve() { "reserve is short" } else { "" }
+  }
+
+  reasons = host.maintenance.filter(reason => not reason.is_blank())
+  if reasons.is_empty() { "maintenance" } else { "maintenance: {reasons.join("; ")}" }
 }
 
 const count_columns: List<Text> = [
