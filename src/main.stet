@@ -8,7 +8,10 @@ import ./rows { BadInput }
 
 // Reports how much of a fleet's free capacity can be sold, and why the rest is stranded.
 // FOLDER holds hosts.csv, guests.csv, maintenance.csv and sizes.csv.
-data Options { command: Command }
+data Options {
+  csv: Bool,  // print CSV, for other programs to read
+  command: Command,
+}
 
 type Command =
   | sizes(folder: cli.File)                     // compare the sizes on sale, over the whole fleet
@@ -64,7 +67,13 @@ fn main() -> u8 {
     }
   }
 
-  io.with_stdout(add => report.write(fleet, view, add)) catch e {
+  io.with_stdout(add => {
+    if options.csv {
+      report.write_csv(fleet, view, add)
+    } else {
+      report.write_tables(fleet, view, add)
+    }
+  }) catch e {
     return report_error(3, "the output is incomplete: {e}")
   }
 

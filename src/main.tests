@@ -134,3 +134,31 @@ test "names can't send control codes to the terminal" with scenarios {
     }
   })
 }
+
+test "every report can be CSV, with the size on each row" with scenarios {
+  with_demo(() => {
+    counts = "machines,total,used,reserved,sellable,stranded,fragmentation,memory,disk,policy"
+    expect run_command("sizes demo --csv") == printed("""
+      size,{counts}
+      small,67,512,148,105,134,125,0,19,39,67
+      large,6,512,148,105,96,163,43,16,48,56
+      huge,1,512,148,105,64,195,139,0,0,56
+      """)
+    expect run_command("--csv clusters demo --size huge") == printed("""
+      size,rank,cluster,{counts}
+      huge,1,west,1,192,64,20,64,44,44,0,0,0
+      huge,2,east,0,192,80,14,0,98,42,0,0,56
+      huge,3,north,0,128,4,71,0,53,53,0,0,0
+      """)
+    write_file("demo/maintenance.csv", "host,reason\nw2,\"fan, left\"\nw2,disk\n")
+    expect run_command("hosts demo --cluster west --csv") == printed("""
+      size,cluster,host,{counts},note
+      small,west,w1,35,96,16,10,70,0,0,0,0,0,
+      small,west,w2,0,96,48,0,0,48,0,0,0,48,"maintenance: fan, left; disk"
+      large,west,w1,4,96,16,10,64,6,6,0,0,0,
+      large,west,w2,0,96,48,0,0,48,0,0,0,48,"maintenance: fan, left; disk"
+      huge,west,w1,1,96,16,10,64,6,6,0,0,0,
+      huge,west,w2,0,96,48,0,0,48,0,0,0,48,"maintenance: fan, left; disk"
+      """)
+  })
+}

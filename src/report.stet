@@ -1,4 +1,5 @@
 // Lays out the reports.
+import csv
 import io
 import printf
 import unicode { Align }
@@ -12,7 +13,7 @@ pub type View = sizes | each_size(Level)
 pub type Level = clusters | hosts
 
 // Passes the report to `add` a table at a time, so that only one is in memory.
-pub fn write(fleet: Fleet, view: View, add: fn([u8]) fails io.Error) {
+pub fn write_tables(fleet: Fleet, view: View, add: fn([u8]) fails io.Error) {
   add(headline(fleet))
   match view {
     :sizes => add("\n" + aligned(size_header(), size_lines(fleet)))
@@ -21,6 +22,26 @@ pub fn write(fleet: Fleet, view: View, add: fn([u8]) fails io.Error) {
       add(aligned(level.header(), level.lines(fleet.clusters, size)))
     }
   }
+}
+
+// Writes the same rows as one CSV table, in which each row begins with its size.
+pub fn write_csv(fleet: Fleet, view: View, add: fn([u8]) fails io.Error) {
+  var out = csv.Writer.for_programs(',', line_ending: :lf)
+  match view {
+    :sizes => {
+      out.write_row(size_header())
+      for line in size_lines(fleet) { out.write_row(line) }
+    }
+    :each_size(level) => {
+      out.write_row(["size"] + level.header())
+      for size in fleet.sizes {
+        for line in level.lines(fleet.clusters, size) { out.write_row([size.name] + line) }
+        add(out.take_text())
+      }
+    }
+  }
+
+  add(out.take_text())
 }
 
 fn size_header() -> List<Text> { ["size"] + count_columns }
