@@ -1,5 +1,6 @@
 // How many machines of one size fit on one host.
 import ./hosts { Host, Socket }
+import ./rules { holds, is_allowed, is_placement }
 import ./sizes { MachineSize }
 import ./spread
 
@@ -13,12 +14,81 @@ pub data Fit {
 }
 
 pub fn fit_on(host: Host, size: MachineSize) -> Fit {
-  by_cores =
-    spread.most_machines(host.sockets.map(socket => core_slots(socket, size)), size.sockets)
-  with_memory = spread.most_machines(host.sockets.map(socket => slots(socket, size)), size.sockets)
+  claim 0 <= result.sellable <= result.with_disk <= result.with_memory <= result.by_cores
+
+  // The sellable machines really fit, and selling them breaks no policy.
+  claim is_placement(host, size, result.sellable, placement(host, size, result.sellable))
+  claim result.sellable == 0 or is_allowed(host, size, result.sellable)
+
+  // No other placement would sell more.
+  claim every count: Int, parts: List<Int> {
+    if is_placement(host, size, count, parts) and is_allowed(host, size, count) {
+      count <= result.sellable
+    }
+  }
+
+  (by_cores, with_memory) = fit_on_sockets(host, size)
   with_disk = limit_by_disk(with_memory, host.disk.free(), size)
   sellable = if host.is_in_service() { limit_by_reserve(with_disk, host, size) } else { 0 }
   Fit { by_cores, with_memory, with_disk, sellable }
+}
+
+// Returns the count for which the sockets have the cores, and that for which they have memory too.
+fn fit_on_sockets(host: Host, size: MachineSize) -> (Int, Int) {
+  claim 0 <= result.1 <= result.0
+  claim every count in 0..=result.1 {
+    is_placement(host, size, count, placement(host, size, count))
+  }
+
+  claim every count: Int, parts: List<Int> {
+    if count >= 0 and is_placement(host, size, count, parts) { count <= result.1 }
+  }
+
+  for_cores = host.sockets.map(socket => core_slots(socket, size))
+  for_both = host.sockets.map(socket => slots(socket, size))
+  by_cores = spread.most_machines(for_cores, size.sockets)
+  with_memory = spread.most_machines(for_both, size.sockets)
+  proof spread.more_slots_fit(for_both, for_cores, size.sockets, with_memory)
+  prove every count in 0..=with_memory {
+    is_placement(host, size, count, placement(host, size, count))
+  } by {
+    space_gives_placement(host, size, for_both, count)
+  }
+
+  prove every count: Int, parts: List<Int> {
+    if count >= 0 and is_placement(host, size, count, parts) { count <= with_memory }
+  } by {
+    placement_needs_space(host, size, for_both, count, parts)
+  }
+
+  (by_cores, with_memory)
+}
+
+proof fn space_gives_placement(host: Host, size: MachineSize, spaces: [u32], count: Int) {
+  require spaces == host.sockets.map(socket => slots(socket, size))
+  require count >= 0, spread.has_space(spaces, size.sockets, count)
+  claim is_placement(host, size, count, placement(host, size, count))
+}
+
+proof fn placement_needs_space(
+  host: Host,
+  size: MachineSize,
+  spaces: [u32],
+  count: Int,
+  parts: [Int],
+) {
+  require spaces == host.sockets.map(socket => slots(socket, size))
+  require is_placement(host, size, count, parts)
+  claim spread.has_space(spaces, size.sockets, count)
+
+  prove every at in 0..parts.size { parts[at] <= spaces[at] }
+
+  spread.parts_within_slots(spaces, parts, count)
+}
+
+// How many parts of `count` machines go on each socket.
+pub spec fn placement(host: Host, size: MachineSize, count: Int) -> List<Int> {
+  host.sockets.map(socket => min(Int(slots(socket, size)), count))
 }
 
 // How many parts of machines a socket has the cores for.
@@ -28,6 +98,8 @@ fn core_slots(socket: Socket, size: MachineSize) -> u32 {
 
 // How many parts of machines a socket has both the cores and the memory for.
 fn slots(socket: Socket, size: MachineSize) -> u32 {
+  claim every parts: Int { holds(socket, size, parts) == (parts <= result) }
+
   min(core_slots(socket, size), u32(socket.memory.free() / size.memory_per_socket()))
 }
 
@@ -36,6 +108,11 @@ fn limit_by_disk(count: Int, disk: Int, size: MachineSize) -> Int {
 }
 
 fn limit_by_reserve(count: Int, host: Host, size: MachineSize) -> Int {
+  claim if count >= 0 { 0 <= result <= count }
+  claim if host.is_in_service() {
+    every n in 1..=count { is_allowed(host, size, n) == (n <= result) }
+  }
+
   by_cores = host.supply(:cores).available() / size.cores
   by_memory = host.supply(:memory).available() / size.memory
   limit_by_disk(min(count, min(by_cores, by_memory)), host.supply(:disk).available(), size)

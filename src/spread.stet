@@ -59,3 +59,19 @@ proof fn fewer_fit(slots: [u32], span: Int, fewer: Int, count: Int) {
   sum_scaled(slots, fewer, space => min(Int(space), count), space => fewer * min(Int(space), count))
   sum_le(slots, space => fewer * min(Int(space), count), space => count * min(Int(space), fewer))
 }
+
+pub proof fn more_slots_fit(slots: [u32], more: [u32], span: Int, count: Int) {
+  require slots.size == more.size, every at in 0..slots.size { slots[at] <= more[at] }
+  require has_space(slots, span, count)
+  claim has_space(more, span, count)
+
+  parts_within_slots(more, slots.map(space => min(Int(space), count)), count)
+}
+
+pub proof fn parts_within_slots(slots: [u32], parts: [Int], count: Int) {
+  require parts.size == slots.size,
+    every at in 0..parts.size { parts[at] <= min(Int(slots[at]), count) }
+  claim parts.sum() <= slots.sum(space => min(Int(space), count))
+
+  if parts.size > 0 { parts_within_slots(slots[1..], parts[1..], count) }
+}

@@ -1,0 +1,41 @@
+// What it means for machines to be sellable, for the claims. This is written from the hosts' plain
+// fields, and deliberately shares no function with the code that it judges.
+import ./hosts { Host, Socket }
+import ./sizes { MachineSize }
+
+pub spec fn total_cores(host: Host) -> Int { host.sockets.sum(socket => socket.cores.total) }
+pub spec fn used_cores(host: Host) -> Int { host.sockets.sum(socket => socket.cores.used) }
+pub spec fn total_memory(host: Host) -> Int { host.sockets.sum(socket => socket.memory.total) }
+pub spec fn used_memory(host: Host) -> Int { host.sockets.sum(socket => socket.memory.used) }
+
+// The socket itself has the cores and the memory for this many parts of machines.
+pub spec fn holds(socket: Socket, size: MachineSize, parts: Int) -> Bool {
+  socket.cores.used + parts * (size.cores / size.sockets) <= socket.cores.total
+    and socket.memory.used + parts * (size.memory / size.sockets) <= socket.memory.total
+}
+
+// Putting `parts[i]` parts on socket i places all the parts of `count` machines. No socket gets
+// more parts than there are machines, so dealing them out in turn gives each machine different
+// sockets.
+pub spec fn is_placement(host: Host, size: MachineSize, count: Int, parts: [Int]) -> Bool {
+  parts.size == host.sockets.size
+    and parts.sum() >= count * size.sockets
+    and every at in 0..parts.size {
+      0 <= parts[at] <= count and holds(host.sockets[at], size, parts[at])
+    }
+}
+
+pub spec fn leaves_percent(total: Int, used: Int, percent: Int) -> Bool {
+  100 * (total - used) >= percent * total
+}
+
+// The host is in service, and with `count` more machines it still has its reserve of everything
+// that they use. That also means that it has the disk for them.
+pub spec fn is_allowed(host: Host, size: MachineSize, count: Int) -> Bool {
+  percent = host.reserve_percent
+  host.maintenance.size == 0
+    and leaves_percent(total_cores(host), used_cores(host) + count * size.cores, percent)
+    and leaves_percent(total_memory(host), used_memory(host) + count * size.memory, percent)
+    and (size.disk == 0
+      or leaves_percent(host.disk.total, host.disk.used + count * size.disk, percent))
+}
