@@ -1,12 +1,23 @@
 // Ranks clusters by what they can sell of one size.
 import ./inventory { Cluster }
 import ./room { Room }
+import ./rules { most_sellable }
 import ./sizes { MachineSize }
 
 pub data Standing { cluster: Str, room: Room }
 
 // The cluster with the most to sell comes first, and ties go by name.
 pub fn rank(clusters: [Cluster], size: MachineSize) -> List<Standing> {
+  claim result.size == clusters.size
+  claim every cluster in clusters {
+    any standing in result {
+      standing.cluster == cluster.name
+        and standing.room.machines == cluster.hosts.sum(host => most_sellable(host, size))
+    }
+  }
+
+  claim every at in 1..result.size { result[at - 1].room.sellable >= result[at].room.sellable }
+
   var standings = clusters.map(cluster => Standing {
     cluster: cluster.name,
     room: room.on_hosts(cluster.hosts, size),

@@ -1,6 +1,7 @@
 // Where every core of a host, or of several hosts, stands for one machine size.
 import ./fit
 import ./hosts { Host }
+import ./rules { is_allowed, most_sellable, total_cores, used_cores }
 import ./sizes { MachineSize }
 
 // Stranded cores, by reason.
@@ -18,8 +19,39 @@ pub type Room {
   pub readonly sellable: Int = 0,
   pub readonly stranded: Stranded = Stranded {},
 }
+  // Every core is counted exactly once.
+  claim @total
+    == @used
+      + @reserved
+      + @sellable
+      + @stranded.fragmentation
+      + @stranded.memory
+      + @stranded.disk
+      + @stranded.policy
+  claim @used >= 0, @reserved >= 0, @machines >= 0
+  claim @stranded.fragmentation >= 0,
+    @stranded.memory >= 0,
+    @stranded.disk >= 0,
+    @stranded.policy >= 0
+  claim @sellable == @machines * @size.cores
 
 pub fn on_host(host: Host, size: MachineSize) -> Room {
+  claim result.size == size
+  claim result.total == total_cores(host), result.used == used_cores(host)
+
+  claim result.machines == most_sellable(host, size)
+
+  // Nothing is sold out of the reserve, or on a host under maintenance.
+  claim result.machines == 0 or is_allowed(host, size, result.machines)
+
+  // The reserve is the host's percentage of its cores, rounded up, as far as that many are free.
+  claim if host.maintenance.size == 0 {
+    result.reserved
+      == min((result.total * host.reserve_percent + 99) / 100, result.total - result.used)
+  } else {
+    result.stranded.policy == result.total - result.used
+  }
+
   cores = host.supply(:cores)
   used = cores.total - cores.free
 
@@ -54,13 +86,19 @@ pub fn on_host(host: Host, size: MachineSize) -> Room {
 
 // Each host is judged alone, and only the finished counts are added.
 pub fn on_hosts(hosts: [Host], size: MachineSize) -> Room {
+  claim result.size == size
+  claim result.total == hosts.sum(host => total_cores(host))
+  claim result.used == hosts.sum(host => used_cores(host))
+  claim result.machines == hosts.sum(host => most_sellable(host, size))
+
   var sum = Room { size }
   for host in hosts { sum.add(on_host(host, size)) }
   sum
 }
 
-// This is private so that nothing can add up the rooms of different sizes.
 fn Room.add(edit self, other: Room) {
+  proved require other.size == @size  // Different sizes are alternatives, and never add up.
+
   @machines += other.machines
   @total += other.total
   @used += other.used

@@ -39,3 +39,22 @@ pub spec fn is_allowed(host: Host, size: MachineSize, count: Int) -> Bool {
     and (size.disk == 0
       or leaves_percent(host.disk.total, host.disk.used + count * size.disk, percent))
 }
+
+pub spec fn can_sell(host: Host, size: MachineSize, count: Int) -> Bool {
+  is_allowed(host, size, count) and any parts: List<Int> { is_placement(host, size, count, parts) }
+}
+
+// The largest count that the host can sell, or 0 if there is none.
+pub spec fn most_sellable(host: Host, size: MachineSize) -> Int {
+  most_up_to(host, size, total_cores(host))
+}
+
+spec fn most_up_to(host: Host, size: MachineSize, limit: Int) -> Int {
+  claim result >= 0, result == 0 or can_sell(host, size, result)
+  claim every count in 1..=limit {
+    if can_sell(host, size, count) { count <= result }
+  }
+
+  if limit <= 0 { return 0 }
+  if can_sell(host, size, limit) { limit } else { most_up_to(host, size, limit - 1) }
+}
