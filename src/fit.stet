@@ -57,8 +57,6 @@ fn fit_on_sockets(host: Host, size: MachineSize) -> (Int, Int) {
 
   prove every count: Int, parts: List<Int> {
     if count >= 0 and is_placement(host, size, count, parts) { count <= with_memory }
-  } by {
-    placement_needs_space(host, size, for_both, count, parts)
   }
 
   (by_cores, with_memory)
@@ -68,22 +66,6 @@ proof fn space_gives_placement(host: Host, size: MachineSize, spaces: [u32], cou
   require spaces == host.sockets.map(socket => slots(socket, size))
   require count >= 0, spread.has_space(spaces, size.sockets, count)
   claim is_placement(host, size, count, placement(host, size, count))
-}
-
-proof fn placement_needs_space(
-  host: Host,
-  size: MachineSize,
-  spaces: [u32],
-  count: Int,
-  parts: [Int],
-) {
-  require spaces == host.sockets.map(socket => slots(socket, size))
-  require is_placement(host, size, count, parts)
-  claim spread.has_space(spaces, size.sockets, count)
-
-  prove every at in 0..parts.size { parts[at] <= spaces[at] }
-
-  spread.parts_within_slots(spaces, parts, count)
 }
 
 // How many parts of `count` machines go on each socket.

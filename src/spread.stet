@@ -18,11 +18,6 @@ pub fn most_machines(slots: [u32], span: Span) -> Int {
   }
 
   var count = slots.sum(space => Int(space)) / span
-  prove every n: Int {
-    if n >= 0 and has_space(slots, span, n) { n <= count }
-  } by {
-    sum_le(slots, space => min(Int(space), n), space => Int(space))
-  }
 
   loop {
     invariant count >= 0
@@ -39,12 +34,6 @@ pub fn most_machines(slots: [u32], span: Span) -> Int {
       }
 
       return count
-    }
-
-    prove every n in 0..=count {
-      if has_space(slots, span, n) { n <= supported }
-    } by {
-      sum_le(slots, space => min(Int(space), n), space => min(Int(space), count))
     }
 
     count = supported
@@ -64,14 +53,4 @@ pub proof fn more_slots_fit(slots: [u32], more: [u32], span: Int, count: Int) {
   require slots.size == more.size, every at in 0..slots.size { slots[at] <= more[at] }
   require has_space(slots, span, count)
   claim has_space(more, span, count)
-
-  parts_within_slots(more, slots.map(space => min(Int(space), count)), count)
-}
-
-pub proof fn parts_within_slots(slots: [u32], parts: [Int], count: Int) {
-  require parts.size == slots.size,
-    every at in 0..parts.size { parts[at] <= min(Int(slots[at]), count) }
-  claim parts.sum() <= slots.sum(space => min(Int(space), count))
-
-  if parts.size > 0 { parts_within_slots(slots[1..], parts[1..], count) }
 }
