@@ -1,3 +1,5 @@
+import ./room
+
 fn files(
   host_rows: Str = "a,east,8+4,64+32,100,10",
   size_rows: Str = "small,1,2,8,10",
@@ -86,3 +88,38 @@ expect problem_in(files(mark_rows: "A,fan")) == `maintenance.csv:2: host "A" isn
 
 expect problem_in(Files { ..files(), guests: "" })
   == `guests.csv:0: the header has no column "guest"`
+
+test "the largest numbers are counted exactly" {
+  most = 4_294_967_295
+  four = "{most}+{most}+{most}+{most}"
+  fleet =
+    parse_fleet(files("a,east,{four},{four},{most},1", "tiny,1,1,1,0\nvast,3,{most},{most},1"))
+  tiny = room.on_hosts(fleet.clusters[0].hosts, fleet.sizes[0])
+  expect (tiny.machines, tiny.reserved) == (17_008_070_488, 171_798_692)
+  expect room.on_hosts(fleet.clusters[0].hosts, fleet.sizes[1]).machines == 3
+}
+
+test "one damaged byte gives a fleet or a located error, and never a panic" {
+  intact = files(guest_rows: "g,a,1+0,4+1,30+5,20", mark_rows: each("", "a,fan"))
+  for byte in ["", "0", "9", "+", "-", ",", "\"", "\n", " ", "é"] {
+    for text in damaged(intact.hosts, byte) { assess(Files { ..intact, hosts: text }) }
+    for text in damaged(intact.guests, byte) { assess(Files { ..intact, guests: text }) }
+    for text in damaged(intact.maintenance, byte) { assess(Files { ..intact, maintenance: text }) }
+    for text in damaged(intact.sizes, byte) { assess(Files { ..intact, sizes: text }) }
+  }
+}
+
+fn damaged(text: Str, replacement: Str) -> List<Text> {
+  List.filled_by(text.size, at => "{text[..at]}{replacement}{text[at + 1..]}")
+}
+
+fn assess(input: Files) {
+  fleet = parse_fleet(input) catch e {
+    expect e.file.ends_with(".csv") and not e.message.is_blank()
+    return
+  }
+
+  for cluster in fleet.clusters {
+    for size in fleet.sizes { _ = room.on_hosts(cluster.hosts, size) }
+  }
+}
