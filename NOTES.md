@@ -21,6 +21,17 @@
 4. No room is hidden: a host could not sell one machine more than is reported.
 5. Counts for different sizes are alternatives, and are never added together.
 6. A cluster with more to sell never ranks below one with less.
-7. Input that is damaged or contradicts itself is refused, and never turned into a report.
+7. Input that is malformed or contradicts itself is refused, and never turned into a report.
 
 ## Other rules
+- The reserve is taken first from cores that couldn't be sold anyway. Only cores that are free count
+  as reserved, so a host whose guests reach into its reserve shows less than its percentage.
+- A size that needs no disk can be sold on a host whose disk is full or short of its reserve.
+- A maintenance mark has no dates: it applies as long as it is in the file. A host may have several.
+- Clusters that tie are ranked by name, in byte order. Hosts are listed cluster by cluster, and both
+  they and the sizes keep the order of their files.
+- Names are case-sensitive, and spaces around a cell are dropped. A host, guest or size that is listed
+  twice is refused, and so is a guest or a mark on an unknown host. Only the first problem is reported.
+- sizes.csv must list at least one size. The other files may have just a header.
+- With `--cluster`, the opening count of free cores covers only that cluster.
+- CSV output has no opening lines, and holds names exactly as they were given.
