@@ -54,9 +54,9 @@ line), 2 for a wrong command line or a file that can't be read, and 3 if the rep
 ## What is proved, and what is tested
 Proved for every host and size, once they have been read:
 - Used, reserved, sellable and stranded cores add up exactly to the total, and none is negative.
-- The machines that a host is said to sell fit its disk, and their parts fit its sockets, each part's
-  memory beside its cores, with no more than one part per machine on a socket. No larger count does
-  that and keeps the reserve.
+- The machines that a host is said to sell fit it all at once: there is a layout in which each is on
+  as many different sockets as its size says, with its memory beside its cores, and the disk holds
+  them all. No layout has more machines and keeps the reserve.
 - A host under maintenance sells nothing. A host that sells anything still has its reserve of each
   resource that the size uses.
 - A total of machines is the sum of what each host could sell alone, for one size. Free space on
@@ -64,6 +64,5 @@ Proved for every host and size, once they have been read:
 - The ranking has every cluster, and never puts one with less to sell above one with more.
 
 Only tested: reading the files and refusing bad ones, which reason a stranded core gets, the order of
-ties, and printing the reports. So is the last step from parts on sockets to whole machines, which is
-compared with a search of every placement on small hosts. The built program is tested on 20,000
-hosts. A report on 200,000 hosts, 1.9 million guests and 8 sizes took 2 to 5 seconds and 300 MB.
+ties, and printing the reports. The built program is tested on 20,000 hosts.
+A report on 200,000 hosts, 1.9 million guests and 8 sizes took 2 to 5 seconds and 300 MB.

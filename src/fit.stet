@@ -1,6 +1,7 @@
 // How many machines of one size fit on one host.
 import ./hosts { Host, Socket }
-import ./rules { holds, is_allowed, is_placement }
+import ./layouts { Layout }
+import ./rules { can_place, can_sell, holds, is_allowed, is_placement }
 import ./sizes { MachineSize }
 import ./spread
 
@@ -17,14 +18,12 @@ pub fn fit_on(host: Host, size: MachineSize) -> Fit {
   claim 0 <= result.sellable <= result.with_disk <= result.with_memory <= result.by_cores
 
   // The sellable machines really fit, and selling them breaks no policy.
-  claim is_placement(host, size, result.sellable, placement(host, size, result.sellable))
+  claim can_place(host, size, result.sellable)
   claim result.sellable == 0 or is_allowed(host, size, result.sellable)
 
   // No other placement would sell more.
-  claim every count: Int, parts: List<Int> {
-    if is_placement(host, size, count, parts) and is_allowed(host, size, count) {
-      count <= result.sellable
-    }
+  claim every count: Int {
+    if can_sell(host, size, count) { count <= result.sellable }
   }
 
   (by_cores, with_memory) = fit_on_sockets(host, size)
@@ -36,41 +35,34 @@ pub fn fit_on(host: Host, size: MachineSize) -> Fit {
 // Returns the count for which the sockets have the cores, and that for which they have memory too.
 fn fit_on_sockets(host: Host, size: MachineSize) -> (Int, Int) {
   claim 0 <= result.1 <= result.0
-  claim every count in 0..=result.1 {
-    is_placement(host, size, count, placement(host, size, count))
-  }
-
-  claim every count: Int, parts: List<Int> {
-    if count >= 0 and is_placement(host, size, count, parts) { count <= result.1 }
-  }
+  claim every count: Int { can_place(host, size, count) == (0 <= count <= result.1) }
 
   for_cores = host.sockets.map(socket => core_slots(socket, size))
   for_both = host.sockets.map(socket => slots(socket, size))
   by_cores = spread.most_machines(for_cores, size.sockets)
   with_memory = spread.most_machines(for_both, size.sockets)
   proof spread.more_slots_fit(for_both, for_cores, size.sockets, with_memory)
-  prove every count in 0..=with_memory {
-    is_placement(host, size, count, placement(host, size, count))
-  } by {
-    space_gives_placement(host, size, for_both, count)
-  }
-
-  prove every count: Int, parts: List<Int> {
-    if count >= 0 and is_placement(host, size, count, parts) { count <= with_memory }
+  prove every count: Int { can_place(host, size, count) == (0 <= count <= with_memory) } by {
+    space_decides(host, size, for_both, count)
   }
 
   (by_cores, with_memory)
 }
 
-proof fn space_gives_placement(host: Host, size: MachineSize, spaces: [u32], count: Int) {
+proof fn space_decides(host: Host, size: MachineSize, spaces: [u32], count: Int) {
   require spaces == host.sockets.map(socket => slots(socket, size))
-  require count >= 0, spread.has_space(spaces, size.sockets, count)
-  claim is_placement(host, size, count, placement(host, size, count))
-}
+  claim can_place(host, size, count)
+    == (count >= 0 and spread.has_space(spaces, size.sockets, count))
 
-// How many parts of `count` machines go on each socket.
-pub spec fn placement(host: Host, size: MachineSize, count: Int) -> List<Int> {
-  host.sockets.map(socket => min(Int(slots(socket, size)), count))
+  if count >= 0 and spread.has_space(spaces, size.sockets, count) {
+    layouts.space_gives_layout(spaces, size.sockets, count)
+  }
+
+  prove every layout: Layout {
+    if is_placement(host, size, count, layout) { spread.has_space(spaces, size.sockets, count) }
+  } by {
+    layouts.layout_needs_space(layout, spaces, size.sockets, count)
+  }
 }
 
 // How many parts of machines a socket has the cores for.

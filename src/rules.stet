@@ -1,6 +1,7 @@
 // What it means for machines to be sellable, for the claims. This is written from the hosts' plain
 // fields, and deliberately shares no function with the code that it judges.
 import ./hosts { Host, Socket }
+import ./layouts { Layout }
 import ./sizes { MachineSize }
 
 pub spec fn total_cores(host: Host) -> Int { host.sockets.sum(socket => socket.cores.total) }
@@ -14,15 +15,15 @@ pub spec fn holds(socket: Socket, size: MachineSize, parts: Int) -> Bool {
     and socket.memory.used + parts * (size.memory / size.sockets) <= socket.memory.total
 }
 
-// Putting `parts[i]` parts on socket i places all the parts of `count` machines. No socket gets
-// more parts than there are machines, so dealing them out in turn gives each machine different
-// sockets.
-pub spec fn is_placement(host: Host, size: MachineSize, count: Int, parts: [Int]) -> Bool {
-  parts.size == host.sockets.size
-    and parts.sum() >= count * size.sockets
-    and every at in 0..parts.size {
-      0 <= parts[at] <= count and holds(host.sockets[at], size, parts[at])
-    }
+// The layout has `count` whole machines, each on as many different sockets as the size says, and
+// every socket holds all the parts that are put on it.
+pub spec fn is_placement(host: Host, size: MachineSize, count: Int, layout: Layout) -> Bool {
+  layout.has_shape(count, size.sockets, host.sockets.size)
+    and every at in 0..host.sockets.size { holds(host.sockets[at], size, layout.parts_on(at)) }
+}
+
+pub spec fn can_place(host: Host, size: MachineSize, count: Int) -> Bool {
+  any layout: Layout { is_placement(host, size, count, layout) }
 }
 
 pub spec fn leaves_percent(total: Int, used: Int, percent: Int) -> Bool {
@@ -41,7 +42,7 @@ pub spec fn is_allowed(host: Host, size: MachineSize, count: Int) -> Bool {
 }
 
 pub spec fn can_sell(host: Host, size: MachineSize, count: Int) -> Bool {
-  is_allowed(host, size, count) and any parts: List<Int> { is_placement(host, size, count, parts) }
+  is_allowed(host, size, count) and can_place(host, size, count)
 }
 
 // The largest count that the host can sell, or 0 if there is none.

@@ -12,6 +12,14 @@ pub fn splits_evenly(amount: Positive, sockets: Span) -> Bool {
   amount >= sockets and amount % sockets == 0
 }
 
-pub fn MachineSize.cores_per_socket(self) -> Positive { @cores / @sockets }
+pub fn MachineSize.cores_per_socket(self) -> Positive {
+  claim result * @sockets == @cores
 
-pub fn MachineSize.memory_per_socket(self) -> Positive { @memory / @sockets }
+  @cores / @sockets
+}
+
+pub fn MachineSize.memory_per_socket(self) -> Positive {
+  claim result * @sockets == @memory
+
+  @memory / @sockets
+}

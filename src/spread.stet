@@ -20,7 +20,6 @@ pub fn most_machines(slots: [u32], span: Span) -> Int {
   var count = slots.sum(space => Int(space)) / span
 
   loop {
-    invariant count >= 0
     invariant every n: Int {
       if n >= 0 and has_space(slots, span, n) { n <= count }
     }
