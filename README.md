@@ -59,10 +59,12 @@ Proved for every host and size, once they have been read:
   them all. No layout has more machines and keeps the reserve.
 - A host under maintenance sells nothing. A host that sells anything still has its reserve of each
   resource that the size uses.
-- A total of machines is the sum of what each host could sell alone, for one size. Free space on
+- Each stranded core gets the first reason that applies, judged by the best possible layout. Memory,
+  disk or the reserve is blamed only where it stops a machine that would otherwise fit.
+- Every column of a total is the sum of what each host has alone, for one size. Free space on
   different hosts is never combined.
 - The ranking has every cluster, and never puts one with less to sell above one with more.
 
-Only tested: reading the files and refusing bad ones, which reason a stranded core gets, the order of
+Only tested: reading the files and refusing bad ones, the order of
 ties, and printing the reports. The built program is tested on 20,000 hosts.
 A report on 200,000 hosts, 1.9 million guests and 8 sizes took 2 to 5 seconds and 300 MB.

@@ -1,5 +1,6 @@
 import random
 import ./helpers { SmallHost, SmallSize, host_of, size_of }
+import ./hosts { Amount }
 
 test "memory on another socket is no use" {
   host = host_of([(16, 1), (1, 64)])
@@ -75,4 +76,30 @@ test "agrees with starting machines one by one on roomy hosts" {
   }
 
   expect selling > 400
+}
+
+// Each count before the last is what the host could sell if the later constraints were lifted.
+test "every stage agrees with starting machines one by one, on up to five sockets" {
+  var rng = random.new(2), gaps = [0; 3]
+  for _ in 0..400 {
+    sockets: List<(Amount, Amount)> =
+      List.filled_by(2 + rng.below(4), _ => (rng.below(5), rng.below(5)))
+    span = 2 + rng.below(sockets.size - 1)
+    size = size_of(span, span, rng.below(3), span)
+    disk = rng.below(6)
+    host = host_of(sockets, disk, rng.below(40))
+    expected = Fit {
+      by_cores: by_search(host_of(sockets.map(((cores, _)) => (cores, 1000))), size),
+      with_memory: by_search(host_of(sockets), size),
+      with_disk: by_search(host_of(sockets, disk), size),
+      sellable: by_search(host, size),
+    }
+
+    expect fit_on(host, size) == expected
+    gaps[0] += Int(expected.with_memory < expected.by_cores)
+    gaps[1] += Int(expected.with_disk < expected.with_memory)
+    gaps[2] += Int(expected.sellable < expected.with_disk)
+  }
+
+  expect gaps.all(cases => cases > 20)
 }

@@ -1,7 +1,9 @@
 // Where every core of a host, or of several hosts, stands for one machine size.
 import ./fit
 import ./hosts { Host }
-import ./rules { is_allowed, most_sellable, total_cores, used_cores }
+import ./rules {
+  fits, is_allowed, most_sellable, reserved_cores, stranded_by, total_cores, used_cores,
+}
 import ./sizes { MachineSize }
 
 // Stranded cores, by reason.
@@ -44,12 +46,38 @@ pub fn on_host(host: Host, size: MachineSize) -> Room {
   // Nothing is sold out of the reserve, or on a host under maintenance.
   claim result.machines == 0 or is_allowed(host, size, result.machines)
 
-  // The reserve is the host's percentage of its cores, rounded up, as far as that many are free.
-  claim if host.maintenance.size == 0 {
-    result.reserved
-      == min((result.total * host.reserve_percent + 99) / 100, result.total - result.used)
-  } else {
-    result.stranded.policy == result.total - result.used
+  claim result.reserved == reserved_cores(host)
+
+  // Each stranded core gets the first reason that applies.
+  claim result.stranded.fragmentation == stranded_by(host, size, :cores)
+  claim result.stranded.memory == stranded_by(host, size, :memory)
+  claim result.stranded.disk == stranded_by(host, size, :disk)
+  claim result.stranded.policy == stranded_by(host, size, :policy)
+
+  // Nobody is sent to buy memory or disk, or to give up a reserve, that isn't in the way: some
+  // number of machines passes everything before the reason, and fails on it.
+  claim if result.stranded.memory > 0 {
+    any count: Int {
+      fits(host, size, :cores, count) and not fits(host, size, :memory, count)
+    }
+  }
+
+  claim if result.stranded.disk > 0 {
+    any count: Int {
+      fits(host, size, :memory, count) and not fits(host, size, :disk, count)
+    }
+  }
+
+  claim if result.stranded.policy > 0 and host.maintenance.size == 0 {
+    host.reserve_percent > 0 and fits(host, size, :disk, result.machines + 1)
+  }
+
+  // Nor is a shortage passed off as fragmentation: no layout could fill any of those cores.
+  claim every count: Int {
+    if result.stranded.fragmentation > 0 and count > 0 and fits(host, size, :cores, count) {
+      count * size.cores
+        <= result.total - result.used - result.reserved - result.stranded.fragmentation
+    }
   }
 
   cores = host.supply(:cores)
@@ -63,11 +91,21 @@ pub fn on_host(host: Host, size: MachineSize) -> Room {
   // Capping each stage at what's available takes the reserve from cores that couldn't be sold
   // anyway.
   counts = fit.fit_on(host, size)
+  proof rules.is_most(host, size, :cores, counts.by_cores)
+  proof rules.is_most(host, size, :memory, counts.with_memory)
+  proof rules.is_most(host, size, :disk, counts.with_disk)
+  proof rules.is_most(host, size, :policy, counts.sellable)
   available = cores.available()
   by_cores = min(counts.by_cores * size.cores, available)
   with_memory = min(counts.with_memory * size.cores, available)
   with_disk = min(counts.with_disk * size.cores, available)
   sellable = counts.sellable * size.cores
+  prove if counts.sellable < counts.with_disk { host.reserve_percent > 0 } by {
+    more = counts.sellable + 1
+    prove fits(host, size, :disk, more) and not fits(host, size, :policy, more)
+    fit.placed_within_totals(host, size, :memory, more)
+  }
+
   Room {
     size,
     machines: counts.sellable,
@@ -90,6 +128,11 @@ pub fn on_hosts(hosts: [Host], size: MachineSize) -> Room {
   claim result.total == hosts.sum(host => total_cores(host))
   claim result.used == hosts.sum(host => used_cores(host))
   claim result.machines == hosts.sum(host => most_sellable(host, size))
+  claim result.reserved == hosts.sum(host => reserved_cores(host))
+  claim result.stranded.fragmentation == hosts.sum(host => stranded_by(host, size, :cores))
+  claim result.stranded.memory == hosts.sum(host => stranded_by(host, size, :memory))
+  claim result.stranded.disk == hosts.sum(host => stranded_by(host, size, :disk))
+  claim result.stranded.policy == hosts.sum(host => stranded_by(host, size, :policy))
 
   var sum = Room { size }
   for host in hosts { sum.add(on_host(host, size)) }

@@ -17,6 +17,22 @@ test "all reasons on one host" {
   expect room.stranded == Stranded { fragmentation: 7, memory: 24, disk: 4, policy: 4 }
 }
 
+test "a size that spans sockets gets the same reasons" {
+  size = size_of(8, 8, disk: 10, sockets: 2)
+  expect stranded_on(host_of([(16, 16), (16, 8)], disk: 10), size)
+    == Stranded { memory: 16, disk: 8 }
+  expect stranded_on(host_of([(16, 99), (4, 99)]), size) == Stranded { fragmentation: 12 }
+  expect stranded_on(host_of([(16, 99)]), size) == Stranded { fragmentation: 16 }
+  expect stranded_on(host_of([(16, 99), (16, 99)], reserve: 10), size) == Stranded { policy: 4 }
+}
+
+test "a reserve of memory or disk strands cores by policy" {
+  size = size_of(4, 4, disk: 10)
+  expect stranded_on(host_of([(20, 16)], reserve: 10), size) == Stranded { memory: 2, policy: 4 }
+  expect stranded_on(host_of([(20, 99)], disk: 40, reserve: 10), size)
+    == Stranded { disk: 2, policy: 4 }
+}
+
 test "the reserve comes first from cores that couldn't be sold anyway" {
   size = size_of(16, 16)
   room = on_host(host_of([(20, 99)], reserve: 20), size)
