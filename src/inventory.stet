@@ -1,7 +1,8 @@
 // Turns the four input files into a fleet, and refuses any that contradict each other.
 import csv
 import ./hosts { Amount, Host, Overcommitted, Percent, Pool, Socket }
-import ./rows { BadInput, BadRow, Name, read_rows }
+import ./listing { are_listed_sizes }
+import ./rows { BadInput, BadRow, Name, open_rows, rows_in }
 import ./sizes { MachineSize, Positive, splits_evenly }
 import ./spread { Span }
 
@@ -14,10 +15,14 @@ pub data Cluster { name: Text, hosts: List<Host> }
 pub data Fleet { clusters: List<Cluster>, sizes: List<MachineSize> }
 
 pub fn parse_fleet(files: Files) -> Fleet {
+  claim if succeeds {
+    are_listed_sizes(result.sizes, rows_in<SizeRow>(files.sizes))
+  }
+
   var roster = Roster {}
-  read_rows<HostRow>("hosts.csv", files.hosts, row => roster.add_host(row))
-  read_rows<GuestRow>("guests.csv", files.guests, row => roster.add_guest(row))
-  read_rows<MarkRow>("maintenance.csv", files.maintenance, row => roster.add_mark(row))
+  roster.read_hosts(files.hosts)
+  roster.read_guests(files.guests)
+  roster.read_marks(files.maintenance)
   Fleet { clusters: into_clusters(roster), sizes: parse_sizes(files.sizes) }
 }
 
@@ -90,6 +95,13 @@ MarkRow is csv.Csv
 type Roster { hosts: Map<Text, Member> = Map(), guests: Set<Text> = Set() }
 data Member { cluster: Text, host: Host }
 
+fn Roster.read_hosts(edit self, text: Str) {
+  var file = open_rows<HostRow>("hosts.csv", text)
+  while file.next() is some(row) {
+    @add_host(row) catch e { fail file.locate(e) }
+  }
+}
+
 fn Roster.add_host(edit self, row: HostRow) {
   if @hosts.has(row.host) {
     fail BadRow { message: "host \"{row.host}\" is listed twice" }
@@ -112,6 +124,13 @@ fn Roster.add_host(edit self, row: HostRow) {
   }
 
   @hosts[row.host] = Member { cluster: row.cluster, host }
+}
+
+fn Roster.read_guests(edit self, text: Str) {
+  var file = open_rows<GuestRow>("guests.csv", text)
+  while file.next() is some(row) {
+    @add_guest(row) catch e { fail file.locate(e) }
+  }
 }
 
 fn Roster.add_guest(edit self, row: GuestRow) {
@@ -149,6 +168,13 @@ fn no_space(row: GuestRow, place: Str, lack: Overcommitted) -> BadRow {
   BadRow { message: "{need}, but {place} \"{row.host}\" has only {lack.free} left" }
 }
 
+fn Roster.read_marks(edit self, text: Str) {
+  var file = open_rows<MarkRow>("maintenance.csv", text)
+  while file.next() is some(row) {
+    @add_mark(row) catch e { fail file.locate(e) }
+  }
+}
+
 // A mark on an unknown host is refused, since a mistyped name would leave the real host on sale.
 fn Roster.add_mark(edit self, row: MarkRow) {
   edit member = @hosts.get(row.host) else fail unknown_host(row.host)
@@ -168,19 +194,32 @@ fn into_clusters(roster: Roster) -> List<Cluster> {
   clusters.values()
 }
 
-data SizeRow { size: Name, sockets: Span, cores: Positive, memory_mib: Positive, disk_gib: Amount }
+pub data SizeRow {
+  size: Name,
+  sockets: Span,
+  cores: Positive,
+  memory_mib: Positive,
+  disk_gib: Amount,
+}
 
 SizeRow is csv.Csv
 
 fn parse_sizes(text: Str) -> List<MachineSize> {
-  var on_sale = Map<Text, MachineSize>()
-  read_rows<SizeRow>("sizes.csv", text, row => {
+  claim if succeeds { are_listed_sizes(result, rows_in<SizeRow>(text)) }
+
+  var on_sale = Map<Text, MachineSize>(), file = open_rows<SizeRow>("sizes.csv", text)
+  while file.next() is some(row) {
+    invariant file.text == text, file.is_in_step(), are_listed_sizes(on_sale.values(), file.done)
+    invariant every name, size in on_sale { size.name == name }
+
     if on_sale.has(row.size) {
-      fail BadRow { message: "size \"{row.size}\" is listed twice" }
+      fail file.locate(BadRow { message: "size \"{row.size}\" is listed twice" })
     }
 
     if not (splits_evenly(row.cores, row.sockets) and splits_evenly(row.memory_mib, row.sockets)) {
-      fail BadRow { message: "cores and memory_mib must divide evenly over {row.sockets} sockets" }
+      fail file.locate(BadRow {
+        message: "cores and memory_mib must divide evenly over {row.sockets} sockets",
+      })
     }
 
     on_sale[row.size] = MachineSize {
@@ -190,7 +229,7 @@ fn parse_sizes(text: Str) -> List<MachineSize> {
       disk: row.disk_gib,
       sockets: row.sockets,
     }
-  })
+  }
 
   if on_sale.is_empty() {
     fail BadInput { file: "sizes.csv", line: none, message: "no size is on sale" }

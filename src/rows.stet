@@ -7,14 +7,25 @@ pub fn BadInput.describe(self) -> Text {
   if @line is some(line) { "{@file}:{line}: {@message}" } else { "{@file}: {@message}" }
 }
 
-// What a row's handler fails with. `read_rows` adds the file and the line.
+// Why a row is refused. `Rows.locate` adds the file and the line.
 pub data BadRow { message: Text }
 
 pub type Name = Text where not it.is_blank(), "can't be blank"
 
-pub fn read_rows<T: csv.Csv + Owned>(file: Str, text: Str, handle: fn(T) fails BadRow) {
-  var reader = csv.named_reader(text, ',') catch e { fail bad_csv(file, e) }
-  reader.rename_columns(name => name.trim()) catch e { fail bad_csv(file, e) }
+// A file that is being read a row at a time, so that its rows needn't all be in memory.
+pub type Rows<T> {
+  file: Str,
+  reader: csv.Reader,
+  pub readonly text: Str,
+  pub readonly done: ProofOnly<List<T>> = proof_only([]),
+}
+
+pub fn open_rows<T: csv.Csv + Owned>(file: Str, text: Str) -> Rows<T> {
+  claim if succeeds {
+    result.text == text and result.is_in_step() and result.done.size == 0
+  }
+
+  reader = past_header(text) catch e { fail bad_csv(file, e) }
 
   // This is checked even if there are no rows, so that a failed export of the guests or the
   // maintenance marks isn't taken to mean that there are none.
@@ -24,17 +35,89 @@ pub fn read_rows<T: csv.Csv + Owned>(file: Str, text: Str, handle: fn(T) fails B
     }
   }
 
-  while (reader.next() catch e { fail bad_csv(file, e) }) {
-    if reader.row.all(cell => cell.is_blank()) { continue }  // A spreadsheet's blank row.
-    line = reader.line
-    row = reader.decode<T>(csv.RecordOptions { trim_cells: true }) catch e {
-      fail BadInput { file, line, message: "{e.column}: {e.message}" }
+  Rows<T> { file, reader, text }
+}
+
+fn past_header(text: Str) -> csv.Reader {
+  var reader = csv.named_reader(text, ',')
+  reader.rename_columns(name => name.trim())
+  reader
+}
+
+// Returns each row once and in order, and then none. A malformed row is never passed over.
+pub fn Rows.next<T: csv.Csv + Owned>(edit self) -> T? {
+  claim if succeeds {
+    @done == if result is some(row) { old @done + [row] } else { old @done }
+  }
+
+  claim @text == old @text
+  claim if succeeds and (old self).is_in_step() {
+    if result is none { rows_in<T>(@text) == @done } else { @is_in_step() }
+  }
+
+  while (@reader.next() catch e { fail bad_csv(@file, e) }) {
+    invariant @done == old @done
+    invariant if rows_after<T>(@reader) succeeds {
+      rows_after<T>(old @reader) == rows_after<T>(@reader)
     }
 
-    handle(row) catch e { fail BadInput { file, line, message: e.message } }
+    if @reader.row.all(cell => cell.is_blank()) { continue }  // A spreadsheet's blank row.
+    row = @reader.decode<T>(csv.RecordOptions { trim_cells: true }) catch e {
+      fail @locate(BadRow { message: "{e.column}: {e.message}" })
+    }
+
+    @done = proof_only(@done + [row])
+    return row
   }
+
+  none
+}
+
+// Says where the latest row is.
+pub fn Rows.locate<T>(self, bad: BadRow) -> BadInput {
+  BadInput { file: @file, line: @reader.line, message: bad.message }
 }
 
 fn bad_csv(file: Str, error: csv.ParseError) -> BadInput {
   BadInput { file, line: error.line, message: "{error.kind.message()}" }
+}
+
+// The rest of this file is for the claims.
+
+// The rows that are done, followed by those that are left, are the rows of the text.
+pub spec fn Rows.is_in_step<T: csv.Csv + Owned>(self) -> Bool {
+  opaque
+  rest = rows_after<T>(@reader) catch _ { return true }
+  all = rows_in<T>(@text) catch _ { return false }
+  all == @done + rest
+}
+
+pub data Malformed {}
+
+// Every row below the header that isn't blank, as the csv library reads it.
+pub spec fn rows_in<T: csv.Csv + Owned>(text: Str) -> List<T> fails Malformed {
+  opaque
+  rows_after<T>(start(text) else fail Malformed {})
+}
+
+spec fn rows_after<T: csv.Csv + Owned>(reader: csv.Reader) -> List<T> fails Malformed {
+  decreases reader.remaining().size
+
+  (has_row, next) = step(reader) else fail Malformed {}
+  if not has_row { return [] }
+  if next.row.all(cell => cell.is_blank()) { return rows_after<T>(next) }
+  [record_at<T>(next) else fail Malformed {}] + rows_after<T>(next)
+}
+
+fn start(text: Str) -> csv.Reader? {
+  past_header(text) catch _ { return none }
+}
+
+fn step(take reader: csv.Reader) -> (Bool, csv.Reader)? {
+  has_row = reader.next() catch _ { return none }
+  (has_row, reader)
+}
+
+fn record_at<T: csv.Csv + Owned>(reader: csv.Reader) -> T? {
+  reader.decode<T>(csv.RecordOptions { trim_cells: true }) catch _ { return none }
 }

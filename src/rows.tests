@@ -3,11 +3,11 @@ data Pair { name: Name, count: u8 }
 Pair is csv.Csv
 
 fn pairs_in(text: Str) -> List<Text> {
-  var seen = List<Text>()
-  read_rows<Pair>("f.csv", text, pair => {
-    if pair.count == 13 { fail BadRow { message: "unlucky" } }
+  var seen = List<Text>(), pairs = open_rows<Pair>("f.csv", text)
+  while pairs.next() is some(pair) {
+    if pair.count == 13 { fail pairs.locate(BadRow { message: "unlucky" }) }
     seen.push("{pair.name}={pair.count}")
-  })
+  }
 
   seen
 }
