@@ -1,7 +1,7 @@
 // Turns the four input files into a fleet, and refuses any that contradict each other.
 import csv
 import ./hosts { Amount, Host, Overcommitted, Percent, Pool, Socket }
-import ./listing { are_listed_sizes }
+import ./listing { Listing, are_listed_sizes, is_within, listed_in, share }
 import ./rows { BadInput, BadRow, Name, open_rows, rows_in }
 import ./sizes { MachineSize, Positive, splits_evenly }
 import ./spread { Span }
@@ -19,10 +19,7 @@ pub fn parse_fleet(files: Files) -> Fleet {
     are_listed_sizes(result.sizes, rows_in<SizeRow>(files.sizes))
   }
 
-  var roster = Roster {}
-  roster.read_hosts(files.hosts)
-  roster.read_guests(files.guests)
-  roster.read_marks(files.maintenance)
+  roster = read_roster(files)
   Fleet { clusters: into_clusters(roster), sizes: parse_sizes(files.sizes) }
 }
 
@@ -46,13 +43,13 @@ pub fn Fleet.keep_only_cluster(edit self, name: Str) {
 }
 
 // A cell with a number for each socket, such as 32+32.
-data PerSocket { amounts: List<Amount> }
+pub data PerSocket { amounts: List<Amount> }
 
-PerSocket is Shown {
+pub PerSocket is Shown {
   fn text(self) -> Text { @amounts.map(amount => "{amount}").join("+") }
 }
 
-PerSocket is FromText {
+pub PerSocket is FromText {
   misfit = "must be whole numbers from 0 to 4294967295, joined by +"
 
   fn read(text: Str) -> PerSocket? {
@@ -65,7 +62,7 @@ PerSocket is FromText {
   }
 }
 
-data HostRow {
+pub data HostRow {
   host: Name,
   cluster: Name,
   cores: PerSocket,
@@ -74,9 +71,9 @@ data HostRow {
   reserve_percent: Percent,
 }
 
-HostRow is csv.Csv
+pub HostRow is csv.Csv
 
-data GuestRow {
+pub data GuestRow {
   guest: Name,
   host: Name,
   socket: PerSocket,
@@ -85,24 +82,71 @@ data GuestRow {
   disk_gib: Amount,
 }
 
-GuestRow is csv.Csv
+pub GuestRow is csv.Csv
 
-data MarkRow { host: Name, reason: Text }
+pub data MarkRow { host: Name, reason: Text }
 
-MarkRow is csv.Csv
+pub MarkRow is csv.Csv
 
 // The hosts by name, while the files are being read.
 type Roster { hosts: Map<Text, Member> = Map(), guests: Set<Text> = Set() }
 data Member { cluster: Text, host: Host }
 
-fn Roster.read_hosts(edit self, text: Str) {
-  var file = open_rows<HostRow>("hosts.csv", text)
-  while file.next() is some(row) {
-    @add_host(row) catch e { fail file.locate(e) }
+// There is a member for each host's row, in order, and it's as the listing describes it.
+spec fn Roster.follows(self, listing: Listing) -> Bool {
+  members = @hosts.entry_list()
+  members.size == listing.hosts.size
+    and every at, row in listing.hosts {
+      members[at].key == row.host
+        and members[at].value.cluster == row.cluster
+        and listing.describes(members[at].value.host, row)
+    }
+    and listing.is_consistent()
+    and every guest in listing.guests { @guests.has(guest.guest) }
+}
+
+fn read_roster(files: Files) -> Roster {
+  claim if succeeds { result.follows(listed_in(files)) }
+
+  var roster = Roster {}
+  var host_rows = open_rows<HostRow>("hosts.csv", files.hosts)
+  while host_rows.next() is some(row) {
+    invariant host_rows.text == files.hosts, host_rows.is_in_step()
+    invariant roster.follows(Listing { hosts: host_rows.done })
+
+    roster.add_host(row) catch e { fail host_rows.locate(e) }
   }
+
+  var guest_rows = open_rows<GuestRow>("guests.csv", files.guests)
+  while guest_rows.next() is some(row) {
+    invariant guest_rows.text == files.guests, guest_rows.is_in_step()
+    invariant roster.follows(Listing { hosts: host_rows.done, guests: guest_rows.done })
+
+    roster.add_guest(row) catch e { fail guest_rows.locate(e) }
+  }
+
+  var mark_rows = open_rows<MarkRow>("maintenance.csv", files.maintenance)
+  while mark_rows.next() is some(row) {
+    invariant mark_rows.text == files.maintenance, mark_rows.is_in_step()
+    invariant roster.follows(Listing {
+      hosts: host_rows.done,
+      guests: guest_rows.done,
+      marks: mark_rows.done,
+    })
+
+    roster.add_mark(row) catch e { fail mark_rows.locate(e) }
+  }
+
+  roster
 }
 
 fn Roster.add_host(edit self, row: HostRow) {
+  claim every earlier: Listing {
+    if succeeds and (old self).follows(earlier) and earlier.guests.size + earlier.marks.size == 0 {
+      @follows(Listing { ..earlier, hosts: earlier.hosts + [row] })
+    }
+  }
+
   if @hosts.has(row.host) {
     fail BadRow { message: "host \"{row.host}\" is listed twice" }
   }
@@ -126,27 +170,38 @@ fn Roster.add_host(edit self, row: HostRow) {
   @hosts[row.host] = Member { cluster: row.cluster, host }
 }
 
-fn Roster.read_guests(edit self, text: Str) {
-  var file = open_rows<GuestRow>("guests.csv", text)
-  while file.next() is some(row) {
-    @add_guest(row) catch e { fail file.locate(e) }
-  }
-}
-
 fn Roster.add_guest(edit self, row: GuestRow) {
+  claim every earlier: Listing {
+    if succeeds and (old self).follows(earlier) {
+      @follows(Listing { ..earlier, guests: earlier.guests + [row] })
+    }
+  }
+
   if @guests.has(row.guest) {
     fail BadRow { message: "guest \"{row.guest}\" is listed twice" }
   }
 
   @guests.add(row.guest)
   edit member = @hosts.get(row.host) else fail unknown_host(row.host)
-  edit host = member.host
+  charge(edit member.host, row)
+}
+
+fn charge(edit host: Host, row: GuestRow) {
+  claim if succeeds {
+    is_within(row, host.sockets.size)
+      and is_charged(host, old host, row, row.socket.amounts.size)
+      and host.disk.used == old host.disk.used + row.disk_gib
+  }
+
   sockets = row.socket.amounts
   if row.cores.amounts.size != sockets.size or row.memory_mib.amounts.size != sockets.size {
     fail BadRow { message: "cores and memory_mib must each have one number for every socket" }
   }
 
   for at, number in sockets {
+    invariant is_charged(host, old host, row, at), host.disk == old host.disk
+    invariant every named in sockets[..at] { named < host.sockets.size }
+
     if number >= host.sockets.size {
       fail BadRow { message: "host \"{row.host}\" has no socket {number} (the first is 0)" }
     }
@@ -163,20 +218,38 @@ fn Roster.add_guest(edit self, row: GuestRow) {
   host.disk.occupy(row.disk_gib, :disk) catch e { fail no_space(row, "host", e) }
 }
 
+// The host is as it was, but for the guest's first `parts` parts and what's used of its disk.
+spec fn is_charged(host: Host, before: Host, guest: GuestRow, parts: Int) -> Bool {
+  host.name == before.name
+    and host.reserve_percent == before.reserve_percent
+    and host.maintenance == before.maintenance
+    and host.disk.total == before.disk.total
+    and host.sockets.size == before.sockets.size
+    and 0 <= parts <= guest.socket.amounts.size
+    and every at, socket in host.sockets {
+      was = before.sockets[at]
+      socket.cores.total == was.cores.total
+        and socket.memory.total == was.memory.total
+        and socket.cores.used
+          == was.cores.used + share(guest.socket.amounts[..parts], guest.cores.amounts, at)
+        and socket.memory.used
+          == was.memory.used + share(guest.socket.amounts[..parts], guest.memory_mib.amounts, at)
+    }
+}
+
 fn no_space(row: GuestRow, place: Str, lack: Overcommitted) -> BadRow {
   need = "guest \"{row.guest}\" uses {lack.wanted} {lack.resource.unit}"
   BadRow { message: "{need}, but {place} \"{row.host}\" has only {lack.free} left" }
 }
 
-fn Roster.read_marks(edit self, text: Str) {
-  var file = open_rows<MarkRow>("maintenance.csv", text)
-  while file.next() is some(row) {
-    @add_mark(row) catch e { fail file.locate(e) }
-  }
-}
-
 // A mark on an unknown host is refused, since a mistyped name would leave the real host on sale.
 fn Roster.add_mark(edit self, row: MarkRow) {
+  claim every earlier: Listing {
+    if succeeds and (old self).follows(earlier) {
+      @follows(Listing { ..earlier, marks: earlier.marks + [row] })
+    }
+  }
+
   edit member = @hosts.get(row.host) else fail unknown_host(row.host)
   member.host.maintenance.push(row.reason)
 }

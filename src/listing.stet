@@ -1,7 +1,76 @@
 // What it means for a fleet to be the one that the files list, for the claims. Like rules.stet,
 // this shares no function with the code that it judges.
-import ./inventory { SizeRow }
+import ./hosts { Amount, Host }
+import ./inventory { Files, GuestRow, HostRow, MarkRow, SizeRow }
+import ./rows { Malformed, rows_in }
 import ./sizes { MachineSize }
+
+// The rows of hosts.csv, guests.csv and maintenance.csv.
+pub spec data Listing {
+  hosts: List<HostRow>,
+  guests: List<GuestRow> = [],
+  marks: List<MarkRow> = [],
+}
+
+pub spec fn listed_in(files: Files) -> Listing fails Malformed {
+  Listing {
+    hosts: rows_in<HostRow>(files.hosts),
+    guests: rows_in<GuestRow>(files.guests),
+    marks: rows_in<MarkRow>(files.maintenance),
+  }
+}
+
+// The host has what its row says, is charged once for each guest that names it and for no other,
+// and has just the marks that name it.
+pub spec fn Listing.describes(self, host: Host, row: HostRow) -> Bool {
+  host.name == row.host
+    and host.reserve_percent == row.reserve_percent
+    and host.sockets.size == row.cores.amounts.size
+    and host.sockets.size == row.memory_mib.amounts.size
+    and host.disk.total == row.disk_gib
+    and host.disk.used
+      == @guests.sum(guest => if guest.host == row.host { guest.disk_gib } else { 0 })
+    and host.maintenance == @marks.filter(mark => mark.host == row.host).map(mark => mark.reason)
+    and every at, socket in host.sockets {
+      socket.cores.total == row.cores.amounts[at]
+        and socket.memory.total == row.memory_mib.amounts[at]
+        and socket.cores.used == @guests.sum(guest => if guest.host == row.host {
+          share(guest.socket.amounts, guest.cores.amounts, at)
+        } else {
+          0
+        })
+        and socket.memory.used == @guests.sum(guest => if guest.host == row.host {
+          share(guest.socket.amounts, guest.memory_mib.amounts, at)
+        } else {
+          0
+        })
+    }
+}
+
+// What a guest uses on one socket. If it names that socket twice, both parts count.
+pub spec fn share(sockets: [Amount], amounts: [Amount], socket: Int) -> Int {
+  range_list(0, sockets.size)
+    .sum(at => if sockets[at] == socket { amounts.get(at) else 0 } else { 0 })
+}
+
+// No name is listed twice, and no guest or mark is lost for want of a host or a socket.
+pub spec fn Listing.is_consistent(self) -> Bool {
+  @hosts.all_distinct(row => row.host)
+    and @guests.all_distinct(guest => guest.guest)
+    and @guests.all(
+      guest => @hosts.any(
+        row => row.host == guest.host and is_within(guest, row.cores.amounts.size)
+      )
+    )
+    and @marks.all(mark => @hosts.any(row => row.host == mark.host))
+}
+
+// Each part of the guest has cores, memory and a socket that exists.
+pub spec fn is_within(guest: GuestRow, socket_count: Int) -> Bool {
+  guest.cores.amounts.size == guest.socket.amounts.size
+    and guest.memory_mib.amounts.size == guest.socket.amounts.size
+    and every number in guest.socket.amounts { number < socket_count }
+}
 
 // There is a size for each row, in order, and no two have the same name.
 pub spec fn are_listed_sizes(on_sale: [MachineSize], rows: [SizeRow]) -> Bool {
