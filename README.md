@@ -45,7 +45,8 @@ rows. Columns may be in any order, and extra ones are ignored. Numbers are whole
 - A host's `cores` and `memory_mib` have one number for each socket, joined by `+`. It keeps
   `reserve_percent` of its cores, memory and disk free for failures, rounded up.
 - A guest's `socket` counts from 0. One that spans sockets lists them, and what it uses on each, as
-  in `db-1,w1,0+1,8+8,32768+32768,500`.
+  in `db-1,w1,0+1,8+8,32768+32768,500`. One that names a socket twice, as in `0+0`, is charged for
+  both parts there, and for its disk once.
 - A size takes equal parts of its cores and memory from exactly `sockets` different sockets of one host.
 
 The exit code is 1 for input that is malformed or contradicts itself (the message names the file and

@@ -60,6 +60,14 @@ test "guests use the sockets that they name" {
   expect host.disk.used == 30
 }
 
+test "a guest that names a socket twice is charged for both parts" {
+  host = parse_fleet(files(guest_rows: "g,a,0+0,2+3,8+16,10")).clusters[0].hosts[0]
+  expect host.sockets.map(socket => (socket.cores.used, socket.memory.used)) == [(5, 24), (0, 0)]
+  expect host.disk.used == 10
+  expect guest_problem("g,a,1+1,3+2,1+1,1")
+    == `guests.csv:2: guest "g" uses 2 cores, but socket 1 of host "a" has only 1 left`
+}
+
 fn guest_problem(guest_rows: Str) -> Text { problem_in(files(guest_rows: guest_rows)) }
 
 test "bad guests are refused" {
