@@ -59,11 +59,10 @@ fn fit_on_sockets(host: Host, size: MachineSize) -> (Int, Int) {
     space_decides(host, size, :cores, for_cores, count)
   }
 
-  // The same argument holds once a slot needs memory too.
   prove every count: Int {
     can_place(host, size, :memory, count) == (0 <= count <= with_memory)
   } by {
-    space_decides(host, size, :memory, for_both, count)
+    space_decides(host, size, :memory, for_both, count)  // Here a slot needs memory too.
   }
 
   (by_cores, with_memory)

@@ -15,12 +15,13 @@ pub data Cluster { name: Text, hosts: List<Host> }
 pub data Fleet { clusters: List<Cluster>, sizes: List<MachineSize> }
 
 pub fn parse_fleet(files: Files) -> Fleet {
+  claim if succeeds { listed_in(files).is_consistent() }
+  claim if succeeds { listed_in(files).is_grouped_as(result.clusters) }
   claim if succeeds {
     are_listed_sizes(result.sizes, rows_in<SizeRow>(files.sizes))
   }
 
-  roster = read_roster(files)
-  Fleet { clusters: into_clusters(roster), sizes: parse_sizes(files.sizes) }
+  Fleet { clusters: into_clusters(read_roster(files)), sizes: parse_sizes(files.sizes) }
 }
 
 // `kind` is what was asked for, such as "size".
@@ -127,6 +128,7 @@ fn read_roster(files: Files) -> Roster {
 
   var mark_rows = open_rows<MarkRow>("maintenance.csv", files.maintenance)
   while mark_rows.next() is some(row) {
+    // When the loop ends, this shows that the rows that are done are all the file's.
     invariant mark_rows.text == files.maintenance, mark_rows.is_in_step()
     invariant roster.follows(Listing {
       hosts: host_rows.done,
@@ -200,7 +202,6 @@ fn charge(edit host: Host, row: GuestRow) {
 
   for at, number in sockets {
     invariant is_charged(host, old host, row, at), host.disk == old host.disk
-    invariant every named in sockets[..at] { named < host.sockets.size }
 
     if number >= host.sockets.size {
       fail BadRow { message: "host \"{row.host}\" has no socket {number} (the first is 0)" }
@@ -257,14 +258,64 @@ fn Roster.add_mark(edit self, row: MarkRow) {
 fn unknown_host(name: Str) -> BadRow { BadRow { message: "host \"{name}\" isn't in hosts.csv" } }
 
 fn into_clusters(roster: Roster) -> List<Cluster> {
+  claim every listing: Listing {
+    if roster.follows(listing) { listing.is_grouped_as(result) }
+  }
+
   var clusters = Map<Text, Cluster>()
+  spec members = roster.hosts.values()
+  spec var done = 0
   for _, member in roster.hosts {
+    invariant done + _rest.size() == members.size
+    invariant every earlier in members[..done] { clusters.has(earlier.cluster) }
+    invariant every name, cluster in clusters {
+      cluster.name == name
+        and cluster.hosts.size > 0
+        and cluster.hosts
+          == members[..done].filter(each => each.cluster == name).map(each => each.host)
+    }
+
     edit cluster =
       clusters.get_or_insert_by(member.cluster, () => Cluster { name: member.cluster, hosts: [] })
     cluster.hosts.push(member.host)
+    spec done += 1
+  }
+
+  prove every listing: Listing {
+    if roster.follows(listing) {
+      every name, cluster in clusters {
+        rows = listing.hosts.filter(row => row.cluster == name)
+        cluster.hosts.size == rows.size
+          and every at, row in rows { listing.describes(cluster.hosts[at], row) }
+      }
+    }
+  } by {
+    prove every name, cluster in clusters {
+      rows = listing.hosts.filter(row => row.cluster == name)
+      cluster.hosts.size == rows.size
+        and every at, row in rows { listing.describes(cluster.hosts[at], row) }
+    } by {
+      filters_line_up(listing, members, listing.hosts, name)
+    }
   }
 
   clusters.values()
+}
+
+proof fn filters_line_up(listing: Listing, members: [Member], rows: [HostRow], name: Str) {
+  require members.size == rows.size
+  require every at, row in rows {
+    members[at].cluster == row.cluster and listing.describes(members[at].host, row)
+  }
+
+  spec kept = members.filter(member => member.cluster == name)
+  spec kept_rows = rows.filter(row => row.cluster == name)
+  claim kept.size == kept_rows.size
+    and every at, row in kept_rows { listing.describes(kept[at].host, row) }
+
+  if rows.size > 0 {
+    filters_line_up(listing, members[..rows.size - 1], rows[..rows.size - 1], name)
+  }
 }
 
 pub data SizeRow {

@@ -1,7 +1,7 @@
 // What it means for a fleet to be the one that the files list, for the claims. Like rules.stet,
 // this shares no function with the code that it judges.
 import ./hosts { Amount, Host }
-import ./inventory { Files, GuestRow, HostRow, MarkRow, SizeRow }
+import ./inventory { Cluster, Files, GuestRow, HostRow, MarkRow, SizeRow }
 import ./rows { Malformed, rows_in }
 import ./sizes { MachineSize }
 
@@ -44,6 +44,18 @@ pub spec fn Listing.describes(self, host: Host, row: HostRow) -> Bool {
         } else {
           0
         })
+    }
+}
+
+// Each host is in the one cluster that its row names, and a cluster has no others.
+pub spec fn Listing.is_grouped_as(self, clusters: [Cluster]) -> Bool {
+  clusters.all_distinct(cluster => cluster.name)
+    and @hosts.all(row => clusters.any(cluster => cluster.name == row.cluster))
+    and every cluster in clusters {
+      rows = @hosts.filter(row => row.cluster == cluster.name)
+      rows.size > 0
+        and cluster.hosts.size == rows.size
+        and every at, row in rows { @describes(cluster.hosts[at], row) }
     }
 }
 
