@@ -32,12 +32,23 @@ pub fn UnknownName.describe(self) -> Text {
 }
 
 pub fn Fleet.keep_only_size(edit self, name: Str) {
+  claim succeeds == (old @sizes).any(size => size.name == name)
+  claim if succeeds { @sizes == (old @sizes).filter(size => size.name == name) }
+  claim @clusters == old @clusters
+
   choices = @sizes.map(size => size.name)
   if not choices.has(name) { fail UnknownName { kind: "size", name, choices } }
   @sizes.retain(size => size.name == name)
 }
 
 pub fn Fleet.keep_only_cluster(edit self, name: Str) {
+  claim succeeds == (old @clusters).any(cluster => cluster.name == name)
+  claim if succeeds {
+    @clusters == (old @clusters).filter(cluster => cluster.name == name)
+  }
+
+  claim @sizes == old @sizes
+
   choices = @clusters.map(cluster => cluster.name)
   if not choices.has(name) { fail UnknownName { kind: "cluster", name, choices } }
   @clusters.retain(cluster => cluster.name == name)

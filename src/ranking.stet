@@ -1,7 +1,6 @@
 // Ranks clusters by what they can sell of one size.
 import ./inventory { Cluster }
 import ./room { Room }
-import ./rules { most_sellable }
 import ./sizes { MachineSize }
 
 pub data Standing { cluster: Str, room: Room }
@@ -11,12 +10,16 @@ pub fn rank(clusters: [Cluster], size: MachineSize) -> List<Standing> {
   claim result.size == clusters.size
   claim every cluster in clusters {
     any standing in result {
-      standing.cluster == cluster.name
-        and standing.room.machines == cluster.hosts.sum(host => most_sellable(host, size))
+      standing.cluster == cluster.name and standing.room.is_total_of(cluster.hosts, size)
     }
   }
 
   claim every at in 1..result.size { result[at - 1].room.sellable >= result[at].room.sellable }
+  claim every at in 1..result.size {
+    if result[at - 1].room.sellable == result[at].room.sellable {
+      result[at - 1].cluster <= result[at].cluster
+    }
+  }
 
   var standings = clusters.map(cluster => Standing {
     cluster: cluster.name,

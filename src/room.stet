@@ -122,17 +122,22 @@ pub fn on_host(host: Host, size: MachineSize) -> Room {
   }
 }
 
+// Every column is the sum of what each host has alone, for this one size.
+pub spec fn Room.is_total_of(self, hosts: [Host], size: MachineSize) -> Bool {
+  @size == size
+    and @total == hosts.sum(host => total_cores(host))
+    and @used == hosts.sum(host => used_cores(host))
+    and @machines == hosts.sum(host => most_sellable(host, size))
+    and @reserved == hosts.sum(host => reserved_cores(host))
+    and @stranded.fragmentation == hosts.sum(host => stranded_by(host, size, :cores))
+    and @stranded.memory == hosts.sum(host => stranded_by(host, size, :memory))
+    and @stranded.disk == hosts.sum(host => stranded_by(host, size, :disk))
+    and @stranded.policy == hosts.sum(host => stranded_by(host, size, :policy))
+}
+
 // Each host is judged alone, and only the finished counts are added.
 pub fn on_hosts(hosts: [Host], size: MachineSize) -> Room {
-  claim result.size == size
-  claim result.total == hosts.sum(host => total_cores(host))
-  claim result.used == hosts.sum(host => used_cores(host))
-  claim result.machines == hosts.sum(host => most_sellable(host, size))
-  claim result.reserved == hosts.sum(host => reserved_cores(host))
-  claim result.stranded.fragmentation == hosts.sum(host => stranded_by(host, size, :cores))
-  claim result.stranded.memory == hosts.sum(host => stranded_by(host, size, :memory))
-  claim result.stranded.disk == hosts.sum(host => stranded_by(host, size, :disk))
-  claim result.stranded.policy == hosts.sum(host => stranded_by(host, size, :policy))
+  claim result.is_total_of(hosts, size)
 
   var sum = Room { size }
   for host in hosts { sum.add(on_host(host, size)) }
