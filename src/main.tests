@@ -1,5 +1,7 @@
-// These tests run the real main on a simulated machine that holds the demo fleet.
+// These tests run the real main on a simulated machine that holds the demo fleet, or a drawn one.
+import random
 import server/scenarios { CommandResult, run_command, write_file }
+import ./model { Model }
 
 const demo_hosts: Str = embed "../demo/hosts.csv"
 const demo_guests: Str = embed "../demo/guests.csv"
@@ -160,5 +162,59 @@ test "every report can be CSV, with the size on each row" with scenarios {
       huge,west,w1,1,96,16,10,64,6,6,0,0,0,
       huge,west,w2,0,96,48,0,0,48,0,0,0,48,"maintenance: fan, left; disk"
       """)
+  })
+}
+
+// Checks that a report is `lines` as CSV, and that its tables have the same rows.
+fn expect_report(fleet: Model, command: Str, lines: [Text]) {
+  expect run_command("{command} demo --csv") == printed(lines.join("\n"))
+
+  tables = run_command("{command} demo").stdout
+  expect tables.starts_with("{fleet.opening()}Sizes are alternatives")
+  var rows = List<Text>(), size = ""
+  for line in tables.lines()
+      .filter(line => not line.is_blank())[fleet.opening().lines().size + 1..] {
+    if line.cut(':') is (name, some(_)) {
+      size = "{name} "  // A table's title names the size, which CSV has on every row.
+    } else if not line.contains("machines") {
+      rows.push(size + line.words().list().join(" "))
+    }
+  }
+
+  expect rows == lines[1..].map(line => "{line.replace(",", " ").trim()}")
+}
+
+fn expect_as_modeled(fleet: Model) {
+  for (name, text) in fleet.files() { write_file("demo/{name}", text) }
+  if fleet.is_valid() {
+    reports = fleet.reports()
+    expect_report(fleet, "sizes", reports.sizes)
+    expect_report(fleet, "clusters", reports.clusters)
+    expect_report(fleet, "hosts", reports.hosts)
+  } else {
+    outcome = run_command("hosts demo")
+    expect (outcome.exit_code, outcome.stdout) == (1, "")
+    expect outcome.stderr.starts_with("stranded: guests.csv:")
+  }
+}
+
+test "every report agrees with a plain model" with scenarios {
+  with_demo(() => {
+    var rng = random.new(1), refusals = 0, reasons = [0; 4]
+    for _ in 0..150 {
+      fleet = model.draw(edit rng)
+      expect_as_modeled(fleet)
+      if not fleet.is_valid() {
+        refusals += 1
+        continue
+      }
+
+      for at, cell in fleet.reports().sizes[1].split(',').list().last_items(4) {
+        reasons[at] += Int(cell != "0")
+      }
+    }
+
+    // The fleets really do include bad ones, and each reason.
+    expect refusals >= 10 and reasons.all(fleets => fleets >= 10)
   })
 }
