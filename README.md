@@ -50,7 +50,8 @@ rows. Columns may be in any order, and extra ones are ignored. Numbers are whole
 - A size takes equal parts of its cores and memory from exactly `sockets` different sockets of one host.
 
 The exit code is 1 for input that is malformed or contradicts itself (the message names the file and
-line), 2 for a wrong command line or a file that can't be read, and 3 if the report can't be written.
+line), 2 for a wrong command line or a file that can't be read as UTF-8 text, and 3 if the report
+can't be written. A closed pipe, as with `| head`, ends it quietly with 141.
 
 ## What is proved, and what is tested
 Proved for every host and size, once they have been read:

@@ -66,6 +66,13 @@ test "bad or missing input prints no report" with scenarios {
   })
 }
 
+test "a file that isn't UTF-8 is refused" with scenarios {
+  with_demo(() => {
+    write_file("demo/maintenance.csv", concat(["host,reason\ne1,caf", [0xe9]]))
+    expect run_command("sizes demo") == refused(2, `"demo/maintenance.csv": it isn't UTF-8 text`)
+  })
+}
+
 test "clusters are ranked for one size" with scenarios {
   with_demo(() => {
     expect run_command("clusters demo --size large") == printed("""

@@ -1,0 +1,23 @@
+#!/bin/sh
+# A report that can't be written must never look like a success. $PROGRAM is the built program.
+set -u
+
+if [ ! -w /dev/full ]; then
+  echo "there is no /dev/full" > "$SKIP_FILE"
+  exit 0
+fi
+
+mkdir fleet
+printf 'host,cluster,cores,memory_mib,disk_gib,reserve_percent\nh,a,8,8,8,0\n' > fleet/hosts.csv
+printf 'guest,host,socket,cores,memory_mib,disk_gib\n' > fleet/guests.csv
+printf 'host,reason\n' > fleet/maintenance.csv
+printf 'size,sockets,cores,memory_mib,disk_gib\ns,1,1,1,1\n' > fleet/sizes.csv
+
+for command in sizes clusters hosts "sizes --csv" "clusters --csv" "hosts --csv"; do
+  "$PROGRAM" $command fleet > /dev/full 2> errors
+  code=$?
+  if [ $code -ne 3 ] || ! grep -q '^stranded: the output is incomplete' errors; then
+    echo "$command exited with $code: $(cat errors)"
+    exit 1
+  fi
+done
