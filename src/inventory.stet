@@ -15,7 +15,10 @@ pub data Cluster { name: Text, hosts: List<Host> }
 pub data Fleet { clusters: List<Cluster>, sizes: List<MachineSize> }
 
 pub fn parse_fleet(files: Files) -> Fleet {
+  // Files that contradict each other never give a fleet.
   claim if succeeds { listed_in(files).is_consistent() }
+
+  // The fleet has each listed host once, with its guests and its marks, and each listed size.
   claim if succeeds { listed_in(files).is_grouped_as(result.clusters) }
   claim if succeeds {
     are_listed_sizes(result.sizes, rows_in<SizeRow>(files.sizes))
@@ -294,18 +297,10 @@ fn into_clusters(roster: Roster) -> List<Cluster> {
 
   prove every listing: Listing {
     if roster.follows(listing) {
-      every name, cluster in clusters {
-        rows = listing.hosts.filter(row => row.cluster == name)
-        cluster.hosts.size == rows.size
-          and every at, row in rows { listing.describes(cluster.hosts[at], row) }
-      }
+      every _, cluster in clusters { listing.describes_cluster(cluster) }
     }
   } by {
-    prove every name, cluster in clusters {
-      rows = listing.hosts.filter(row => row.cluster == name)
-      cluster.hosts.size == rows.size
-        and every at, row in rows { listing.describes(cluster.hosts[at], row) }
-    } by {
+    prove every name, cluster in clusters { listing.describes_cluster(cluster) } by {
       filters_line_up(listing, members, listing.hosts, name)
     }
   }
@@ -313,6 +308,7 @@ fn into_clusters(roster: Roster) -> List<Cluster> {
   clusters.values()
 }
 
+// Picking one cluster's members and its rows keeps each member beside its own row.
 proof fn filters_line_up(listing: Listing, members: [Member], rows: [HostRow], name: Str) {
   require members.size == rows.size
   require every at, row in rows {

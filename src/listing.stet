@@ -51,12 +51,15 @@ pub spec fn Listing.describes(self, host: Host, row: HostRow) -> Bool {
 pub spec fn Listing.is_grouped_as(self, clusters: [Cluster]) -> Bool {
   clusters.all_distinct(cluster => cluster.name)
     and @hosts.all(row => clusters.any(cluster => cluster.name == row.cluster))
-    and every cluster in clusters {
-      rows = @hosts.filter(row => row.cluster == cluster.name)
-      rows.size > 0
-        and cluster.hosts.size == rows.size
-        and every at, row in rows { @describes(cluster.hosts[at], row) }
-    }
+    and every cluster in clusters { @describes_cluster(cluster) }
+}
+
+// The cluster has a host for each row that names it, in order.
+pub spec fn Listing.describes_cluster(self, cluster: Cluster) -> Bool {
+  rows = @hosts.filter(row => row.cluster == cluster.name)
+  rows.size > 0
+    and cluster.hosts.size == rows.size
+    and every at, row in rows { @describes(cluster.hosts[at], row) }
 }
 
 // What a guest uses on one socket. If it names that socket twice, both parts count.
