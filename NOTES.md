@@ -22,6 +22,8 @@
 5. Counts for different sizes are alternatives, and are never added together.
 6. A cluster with more to sell never ranks below one with less.
 7. Input that is malformed or contradicts itself is refused, and never turned into a report.
+8. Each host is in exactly one cluster, each guest is charged once to the host and sockets that it
+   names, and each mark reaches its host.
 
 ## Other rules
 - The reserve is taken first from cores that couldn't be sold anyway. Only cores that are free count

@@ -54,7 +54,14 @@ line), 2 for a wrong command line or a file that can't be read as UTF-8 text, an
 can't be written. A closed pipe, as with `| head`, ends it quietly with 141.
 
 ## What is proved, and what is tested
-Proved for every host and size, once they have been read:
+Proved for any four files that are accepted (src/listing.stet has the definitions):
+- Each listed host is in exactly one cluster, the one that its row names, with the sockets, disk and
+  reserve of that row. There are no other hosts, and the sizes are exactly those listed.
+- Each guest is charged once, to the host and the sockets that it names. Each mark reaches its host.
+- No row is passed over unless it's blank. No host, guest or size is listed twice, no guest or mark
+  names a host or a socket that isn't there, and no guests exceed their host.
+
+Proved for every host and size (src/rules.stet has the definitions):
 - Used, reserved, sellable and stranded cores add up exactly to the total, and none is negative.
 - The machines that a host is said to sell fit it all at once: there is a layout in which each is on
   as many different sockets as its size says, with its memory beside its cores, and the disk holds
@@ -65,8 +72,17 @@ Proved for every host and size, once they have been read:
   disk or the reserve is blamed only where it stops a machine that would otherwise fit.
 - Every column of a total is the sum of what each host has alone, for one size. Free space on
   different hosts is never combined.
-- The ranking has every cluster, and never puts one with less to sell above one with more.
+- The ranking has every cluster with its totals, never puts one with less to sell above one with
+  more, and breaks ties by name.
 
-Only tested: reading the files and refusing bad ones, the order of
-ties, and printing the reports. The built program is tested on 20,000 hosts.
-A report on 200,000 hosts, 1.9 million guests and 8 sizes took 2 to 5 seconds and 300 MB.
+The proofs start from rows, as the csv library reads them, and stop at the counts. They don't show
+that a run finishes, and an overflow is checked at run time. These are only tested:
+- Before the rows: opening the right files, checking headers, and turning cells such as `32+32` into
+  numbers.
+- That valid input is accepted, and the message and exit code for input that isn't.
+- After the counts: which hosts and sizes a command reports on, the order of clusters in `hosts`, the
+  opening lines and notes, and printing each number in its column.
+
+All three reports, as tables and as CSV, are compared with a plain model that tries every placement,
+on 150 small fleets. The built program is tested on 20,000 hosts. A report on 200,000 hosts,
+1.9 million guests and 8 sizes took 2 to 5 seconds and 300 MB.
