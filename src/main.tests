@@ -144,6 +144,21 @@ test "names can't send control codes to the terminal" with scenarios {
   })
 }
 
+test "a no-break space doesn't split a cluster" with scenarios {
+  with_demo(() => {
+    expected = run_command("clusters demo")
+    write_file("demo/hosts.csv", demo_hosts.replace("w2,west", "w2,west\u{a0}"))
+    expect run_command("clusters demo") == expected
+  })
+}
+
+test "a no-break space doesn't let a marked host be listed again, and sold" with scenarios {
+  with_demo(() => {
+    write_file("demo/hosts.csv", "{demo_hosts}e3\u{a0},east,32+32,131072+131072,2000,10\n")
+    expect run_command("sizes demo") == refused(1, `hosts.csv:9: host "e3" is listed twice`)
+  })
+}
+
 test "every report can be CSV, with the size on each row" with scenarios {
   with_demo(() => {
     counts = "machines,total,used,reserved,sellable,stranded,fragmentation,memory,disk,policy"
