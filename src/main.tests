@@ -1,5 +1,5 @@
 // These tests run the real main on a simulated machine that holds the demo fleet, or a drawn one.
-import random
+import random { Rng }
 import server/scenarios { CommandResult, run_command, write_file }
 import ./model { Model }
 
@@ -156,6 +156,100 @@ test "a no-break space doesn't let a marked host be listed again, and sold" with
   with_demo(() => {
     write_file("demo/hosts.csv", "{demo_hosts}e3\u{a0},east,32+32,131072+131072,2000,10\n")
     expect run_command("sizes demo") == refused(1, `hosts.csv:9: host "e3" is listed twice`)
+  })
+}
+
+const spaces: List<Text> = [" ", "\u{a0}", "\u{2003}", "\u{202f}", "\u{3000}"]
+
+const invisibles: List<Text> = [
+  "\u{ad}",
+  "\u{200b}",
+  "\u{200e}",
+  "\u{2060}",
+  "\u{fe0f}",
+  "\u{feff}",
+]
+
+fn sometimes(edit rng: Rng, choices: [Text]) -> Text {
+  if rng.chance(0.2) { choices[rng.below(choices.size)] } else { "" }
+}
+
+// Returns a spelling that a reader couldn't tell from `name`.
+fn disguised(edit rng: Rng, name: Str) -> Text {
+  var spelling = ""
+  for letter in name.replace("é", if rng.chance(0.5) { "e\u{301}" } else { "é" }).chars {
+    spelling.add(sometimes(edit rng, invisibles))
+    spelling.add(if letter == ' ' { spaces[rng.below(spaces.size)] } else { "{letter}" })
+  }
+
+  for _ in 0..3 {
+    spelling.insert(0, sometimes(edit rng, spaces + invisibles))
+    spelling.add(sometimes(edit rng, spaces + invisibles))
+  }
+
+  spelling
+}
+
+fn with_disguised_names(edit rng: Rng, file: Str) -> Text {
+  lines = file.lines()
+  header = lines[0].split(',').list()
+  var text = "{lines[0]}\n"
+  for line in lines[1..] {
+    var cells = line.split(',').map(cell => "{cell}")
+    for at, column in header {
+      if column is "host" | "cluster" | "guest" | "size" {
+        cells[at] = disguised(edit rng, cells[at])
+      }
+    }
+
+    text.add("{cells.join(",")}\n")
+  }
+
+  text
+}
+
+test "what can't be seen in a name never changes the outcome" with scenarios {
+  with_demo(() => {
+    var rng = random.new(1)
+    for repeated in ["nothing", "hosts", "guests", "sizes"] {
+      files = [
+        ("hosts", demo_hosts),
+        ("guests", demo_guests),
+        ("maintenance", demo_maintenance),
+        ("sizes", demo_sizes),
+      ].map(((file, text)) => {
+        extra = if file == repeated { "{text.lines()[1]}\n" } else { "" }
+        (file, (text + extra).replace("east", "café 1").replace("e3", "é 3"))
+      })
+
+      for (file, text) in files { write_file("demo/{file}.csv", text) }
+      ranking = run_command("clusters demo --csv")
+      picked = run_command("hosts demo --size large --cluster 'café 1'")
+      exit_code: u8 = if repeated == "nothing" { 0 } else { 1 }
+      expect ranking.exit_code == exit_code and picked.exit_code == exit_code
+
+      for _ in 0..25 {
+        for (file, text) in files {
+          write_file("demo/{file}.csv", with_disguised_names(edit rng, text))
+        }
+
+        size = disguised(edit rng, "large")
+        cluster = disguised(edit rng, "café 1")
+        expect run_command("clusters demo --csv") == ranking
+        expect run_command("hosts demo --size '{size}' --cluster '{cluster}'") == picked
+      }
+    }
+  })
+}
+
+test "names that look different stay apart" with scenarios {
+  with_demo(() => {
+    names = ["a b", "a  b", "ab", "Ab", "áb", "a2", "a²", "東京"]
+    rows = names.map(name => "{name},{name},1,1,1,0\n").join("")
+    write_file("demo/hosts.csv", demo_hosts + rows)
+    lines = run_command("hosts demo --size huge --csv").stdout.lines().map(line => "{line}")
+    expect lines.last_items(names.size)
+      == names.map(name => "huge,{name},{name},0,1,0,0,0,1,1,0,0,0,")
   })
 }
 
