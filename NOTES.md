@@ -32,8 +32,13 @@
 - A maintenance mark has no dates: it applies as long as it is in the file. A host may have several.
 - Clusters that tie are ranked by name, in byte order. Hosts are listed cluster by cluster, and both
   they and the sizes keep the order of their files.
-- Names are case-sensitive, and spaces around a cell are dropped. A host, guest or size that is listed
-  twice is refused, and so is a guest or a mark on an unknown host. Only the first problem is reported.
+- Names are case-sensitive. A name, in a file or on the command line, is read in its plain spelling:
+  invisible characters and any spaces around it are dropped, a no-break or other Unicode space inside
+  it becomes an ordinary one, and accents are joined to their letters (NFC).
+- Around any other cell, or a heading, only ASCII spaces are dropped.
+- A host, guest or size that is listed twice is refused, and so is a guest or a mark on an unknown
+  host. Only the first problem is reported.
 - sizes.csv must list at least one size. The other files may have just a header.
 - With `--cluster`, the opening count of free cores covers only that cluster.
-- CSV output has no opening lines, and holds names exactly as they were given.
+- CSV output has no opening lines, and holds names in their plain spelling, with nothing escaped for
+  a spreadsheet or a terminal.

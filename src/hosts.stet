@@ -1,4 +1,5 @@
 // A host: what it has, what its guests use, and what its operator holds back.
+import ./names { Name }
 
 // A number of cores, MiB or GiB. 32 bits are ample for one host, and let a fleet's sums fit an Int.
 pub type Amount = Int where 0 <= it <= 4_294_967_295
@@ -33,7 +34,7 @@ pub fn Pool.occupy(edit self, wanted: Amount, resource: Resource) {
 pub data Socket { cores: Pool, memory: Pool }
 
 pub data Host {
-  name: Text,
+  name: Name,
   sockets: List<Socket>,
   disk: Pool,
   reserve_percent: Percent,

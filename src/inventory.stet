@@ -2,14 +2,15 @@
 import csv
 import ./hosts { Amount, Host, Overcommitted, Percent, Pool, Socket }
 import ./listing { Listing, are_listed_sizes, is_within, listed_in, share }
-import ./rows { BadInput, BadRow, Name, open_rows, rows_in }
+import ./names { Name }
+import ./rows { BadInput, BadRow, open_rows, rows_in }
 import ./sizes { MachineSize, Positive, splits_evenly }
 import ./spread { Span }
 
 // The text of each file.
 pub data Files { hosts: Text, guests: Text, maintenance: Text, sizes: Text }
 
-pub data Cluster { name: Text, hosts: List<Host> }
+pub data Cluster { name: Name, hosts: List<Host> }
 
 // Everything is in the order in which the files first name it.
 pub data Fleet { clusters: List<Cluster>, sizes: List<MachineSize> }
@@ -28,13 +29,14 @@ pub fn parse_fleet(files: Files) -> Fleet {
 }
 
 // `kind` is what was asked for, such as "size".
-pub data UnknownName { kind: Text, name: Text, choices: List<Text> }
+pub data UnknownName { kind: Text, name: Name, choices: List<Name> }
 
 pub fn UnknownName.describe(self) -> Text {
-  "there's no {@kind} \"{@name}\" (the choices are: {@choices.join(", ")})"
+  choices = @choices.map(choice => Text(choice)).join(", ")
+  "there's no {@kind} \"{@name}\" (the choices are: {choices})"
 }
 
-pub fn Fleet.keep_only_size(edit self, name: Str) {
+pub fn Fleet.keep_only_size(edit self, name: Name) {
   claim succeeds == (old @sizes).any(size => size.name == name)
   claim if succeeds { @sizes == (old @sizes).filter(size => size.name == name) }
   claim @clusters == old @clusters
@@ -44,7 +46,7 @@ pub fn Fleet.keep_only_size(edit self, name: Str) {
   @sizes.retain(size => size.name == name)
 }
 
-pub fn Fleet.keep_only_cluster(edit self, name: Str) {
+pub fn Fleet.keep_only_cluster(edit self, name: Name) {
   claim succeeds == (old @clusters).any(cluster => cluster.name == name)
   claim if succeeds {
     @clusters == (old @clusters).filter(cluster => cluster.name == name)
@@ -104,8 +106,8 @@ pub data MarkRow { host: Name, reason: Text }
 pub MarkRow is csv.Csv
 
 // The hosts by name, while the files are being read.
-type Roster { hosts: Map<Text, Member> = Map(), guests: Set<Text> = Set() }
-data Member { cluster: Text, host: Host }
+type Roster { hosts: Map<Name, Member> = Map(), guests: Set<Name> = Set() }
+data Member { cluster: Name, host: Host }
 
 // There is a member for each host's row, in order, and it's as the listing describes it.
 spec fn Roster.follows(self, listing: Listing) -> Bool {
@@ -269,14 +271,14 @@ fn Roster.add_mark(edit self, row: MarkRow) {
   member.host.maintenance.push(row.reason)
 }
 
-fn unknown_host(name: Str) -> BadRow { BadRow { message: "host \"{name}\" isn't in hosts.csv" } }
+fn unknown_host(name: Name) -> BadRow { BadRow { message: "host \"{name}\" isn't in hosts.csv" } }
 
 fn into_clusters(roster: Roster) -> List<Cluster> {
   claim every listing: Listing {
     if roster.follows(listing) { listing.is_grouped_as(result) }
   }
 
-  var clusters = Map<Text, Cluster>()
+  var clusters = Map<Name, Cluster>()
   spec members = roster.hosts.values()
   spec var done = 0
   for _, member in roster.hosts {
@@ -305,11 +307,16 @@ fn into_clusters(roster: Roster) -> List<Cluster> {
     }
   }
 
+  prove clusters.values().all_distinct(cluster => cluster.name)
+  prove every member in members {
+    clusters.values().any(cluster => cluster.name == member.cluster)
+  }
+
   clusters.values()
 }
 
 // Picking one cluster's members and its rows keeps each member beside its own row.
-proof fn filters_line_up(listing: Listing, members: [Member], rows: [HostRow], name: Str) {
+proof fn filters_line_up(listing: Listing, members: [Member], rows: [HostRow], name: Name) {
   require members.size == rows.size
   require every at, row in rows {
     members[at].cluster == row.cluster and listing.describes(members[at].host, row)
@@ -338,7 +345,7 @@ SizeRow is csv.Csv
 fn parse_sizes(text: Str) -> List<MachineSize> {
   claim if succeeds { are_listed_sizes(result, rows_in<SizeRow>(text)) }
 
-  var on_sale = Map<Text, MachineSize>(), file = open_rows<SizeRow>("sizes.csv", text)
+  var on_sale = Map<Name, MachineSize>(), file = open_rows<SizeRow>("sizes.csv", text)
   while file.next() is some(row) {
     invariant file.text == text, file.is_in_step(), are_listed_sizes(on_sale.values(), file.done)
     invariant every name, size in on_sale { size.name == name }

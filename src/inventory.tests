@@ -30,7 +30,7 @@ test "a host and a size are read" {
 test "a cluster's hosts needn't be listed together" {
   fleet = parse_fleet(files("c,west,1,1,1,0\nb,east,1,1,1,0\na,west,1,1,1,0"))
   expect fleet.clusters.map(
-    cluster => "{cluster.name} {cluster.hosts.map(host => host.name).join("")}"
+    cluster => "{cluster.name} {cluster.hosts.map(host => Text(host.name)).join("")}"
   ) == ["west ca", "east b"]
 }
 

@@ -3,6 +3,7 @@ import cli
 import io
 import system
 import ./inventory { Files, Fleet, UnknownName }
+import ./names { Name }
 import ./report { View }
 import ./rows { BadInput }
 
@@ -19,19 +20,19 @@ type Command =
   | hosts(folder: cli.File, HostOptions)        // show what fits on each host, for each size
 
 data ClusterOptions {
-  size: Text?,  // show only this size
+  size: Name?,  // show only this size
 }
 
 data HostOptions {
-  size: Text?,     // show only this size
-  cluster: Text?,  // show only this cluster's hosts
+  size: Name?,     // show only this size
+  cluster: Name?,  // show only this cluster's hosts
 }
 
 Options is cli.Cli { command as "COMMAND" }
 ClusterOptions is cli.Cli { size as "--size NAME" }
 HostOptions is cli.Cli { size as "--size NAME", cluster as "--cluster NAME" }
 
-fn read_fleet(folder: Path, size: Text? = none, cluster: Text? = none) -> Fleet {
+fn read_fleet(folder: Path, size: Name? = none, cluster: Name? = none) -> Fleet {
   var fleet = inventory.parse_fleet(Files {
     hosts: io.read_text("{folder}/hosts.csv"),
     guests: io.read_text("{folder}/guests.csv"),

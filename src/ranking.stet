@@ -1,9 +1,10 @@
 // Ranks clusters by what they can sell of one size.
 import ./inventory { Cluster }
+import ./names { Name }
 import ./room { Room }
 import ./sizes { MachineSize }
 
-pub data Standing { cluster: Str, room: Room }
+pub data Standing { cluster: Name, room: Room }
 
 // The cluster with the most to sell comes first, and ties go by name.
 pub fn rank(clusters: [Cluster], size: MachineSize) -> List<Standing> {

@@ -8,7 +8,7 @@ fn order_for(size: MachineSize) -> Text {
     Cluster { name: "other twin", hosts: [host_of([(16, 99)])] },
   ]
 
-  rank(clusters, size).map(standing => standing.cluster).join(", ")
+  rank(clusters, size).map(standing => Text(standing.cluster)).join(", ")
 }
 
 // The cluster with the most free cores leads for a small size, and comes last for a large one.

@@ -35,7 +35,7 @@ pub fn write_csv(fleet: Fleet, view: View, add: fn([u8]) fails io.Error) {
     :each_size(level) => {
       out.write_row(["size"] + level.header())
       for size in fleet.sizes {
-        for line in level.lines(fleet.clusters, size) { out.write_row([size.name] + line) }
+        for line in level.lines(fleet.clusters, size) { out.write_row([Text(size.name)] + line) }
         add(out.take_text())
       }
     }
@@ -62,13 +62,13 @@ fn Level.lines(self, clusters: [Cluster], size: MachineSize) -> List<List<Text>>
 
 fn size_lines(fleet: Fleet) -> List<List<Text>> {
   all_hosts = fleet.clusters.flat_map(cluster => cluster.hosts)
-  fleet.sizes.map(size => [size.name] + counts(room.on_hosts(all_hosts, size)))
+  fleet.sizes.map(size => [Text(size.name)] + counts(room.on_hosts(all_hosts, size)))
 }
 
 fn cluster_lines(clusters: [Cluster], size: MachineSize) -> List<List<Text>> {
   var lines = List<List<Text>>()
   for at, standing in ranking.rank(clusters, size) {
-    lines.push(["{at + 1}", standing.cluster] + counts(standing.room))
+    lines.push(["{at + 1}", Text(standing.cluster)] + counts(standing.room))
   }
 
   lines
@@ -76,7 +76,7 @@ fn cluster_lines(clusters: [Cluster], size: MachineSize) -> List<List<Text>> {
 
 fn host_lines(clusters: [Cluster], size: MachineSize) -> List<List<Text>> {
   clusters.flat_map(cluster => cluster.hosts.map(host => {
-    [cluster.name, host.name] + counts(room.on_host(host, size)) + [note(host)]
+    [Text(cluster.name), Text(host.name)] + counts(room.on_host(host, size)) + [note(host)]
   }))
 }
 
@@ -120,7 +120,7 @@ fn aligned(header: List<Text>, take lines: List<List<Text>>) -> Text {
 }
 
 fn title(size: MachineSize) -> Text {
-  name = printf.replace_control_chars(size.name)
+  name = printf.replace_control_chars(Str(size.name))
   cores = size.cores.with_noun("core", "cores")
   sockets = size.sockets.with_noun("socket", "sockets")
   "{name}: {cores} and {size.memory} MiB on {sockets}, with {size.disk} GiB of disk"

@@ -10,8 +10,6 @@ pub fn BadInput.describe(self) -> Text {
 // Why a row is refused. `Rows.locate` adds the file and the line.
 pub data BadRow { message: Text }
 
-pub type Name = Text where not it.is_blank(), "can't be blank"
-
 // A file that is being read a row at a time, so that its rows needn't all be in memory.
 pub type Rows<T> {
   file: Str,

@@ -1,3 +1,5 @@
+import ./names { Name }
+
 data Pair { name: Name, count: u8 }
 
 Pair is csv.Csv
