@@ -30,6 +30,7 @@ pub type Room {
       + @stranded.memory
       + @stranded.disk
       + @stranded.policy
+  claim @total == @used + @reserved + @sellable + @stranded.total()  // As the reports show it.
   claim @used >= 0, @reserved >= 0, @machines >= 0
   claim @stranded.fragmentation >= 0,
     @stranded.memory >= 0,
