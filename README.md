@@ -29,11 +29,13 @@ total = used + reserved + sellable + stranded. A stranded core gets the first re
 | disk | their host lacks the disk |
 | policy | one more machine would cut into the reserve |
 
-All the free cores of a host under maintenance count as policy.
+All the free cores of a host under maintenance count as policy. A later reason may apply as well, so
+adding memory doesn't always make the cores under "memory" sellable.
 
 ## Input
 A fleet is a folder with four CSV files, like [demo/](demo). Each needs its header, even if it has no
 rows. Columns may be in any order, and extra ones are ignored. Numbers are whole, up to 4,294,967,295.
+The folder may be a link, but a file in it can't be a link to somewhere outside it.
 
 | File | Columns | Example |
 |-|-|-|
@@ -47,6 +49,8 @@ rows. Columns may be in any order, and extra ones are ignored. Numbers are whole
 - A guest's `socket` counts from 0. One that spans sockets lists them, and what it uses on each, as
   in `db-1,w1,0+1,8+8,32768+32768,500`. One that names a socket twice, as in `0+0`, is charged for
   both parts there, and for its disk once.
+- Names that differ only in invisible characters, in the kind of space, in spaces around them or in how
+  an accent was typed are the same name. Case counts.
 - A size takes equal parts of its cores and memory from exactly `sockets` different sockets of one host.
 
 The exit code is 1 for input that is malformed or contradicts itself (the message names the file and
@@ -67,9 +71,10 @@ Proved for every host and size (src/rules.stet has the definitions):
   as many different sockets as its size says, with its memory beside its cores, and the disk holds
   them all. No layout has more machines and keeps the reserve.
 - A host under maintenance sells nothing. A host that sells anything still has its reserve of each
-  resource that the size uses.
+  resource that the size uses. That is counted over the whole host, so the reserved cores and memory
+  may be on different sockets.
 - Each stranded core gets the first reason that applies, judged by the best possible layout. Memory,
-  disk or the reserve is blamed only where it stops a machine that would otherwise fit.
+  disk or the reserve is blamed only where it stops a machine that the earlier reasons allow.
 - Every column of a total is the sum of what each host has alone, for one size. Free space on
   different hosts is never combined.
 - The ranking has every cluster with its totals, never puts one with less to sell above one with
@@ -77,8 +82,8 @@ Proved for every host and size (src/rules.stet has the definitions):
 
 The proofs start from rows, as the csv library reads them, and stop at the counts. They don't show
 that a run finishes, and an overflow is checked at run time. These are only tested:
-- Before the rows: opening the right files, checking headers, and turning cells such as `32+32` into
-  numbers.
+- Before the rows: opening the right files, checking headers, turning cells such as `32+32` into
+  numbers, and deciding which spellings are the same name.
 - That valid input is accepted, and the message and exit code for input that isn't.
 - After the counts: which hosts and sizes a command reports on, the order of clusters in `hosts`, the
   opening lines and notes, and printing each number in its column.

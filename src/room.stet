@@ -55,8 +55,8 @@ pub fn on_host(host: Host, size: MachineSize) -> Room {
   claim result.stranded.disk == stranded_by(host, size, :disk)
   claim result.stranded.policy == stranded_by(host, size, :policy)
 
-  // Nobody is sent to buy memory or disk, or to give up a reserve, that isn't in the way: some
-  // number of machines passes everything before the reason, and fails on it.
+  // A reason is given only if it's in the way: some number of machines passes everything before it,
+  // and fails on it. A later reason may stop those machines too.
   claim if result.stranded.memory > 0 {
     any count: Int {
       fits(host, size, :cores, count) and not fits(host, size, :memory, count)

@@ -33,6 +33,12 @@ test "a reserve of memory or disk strands cores by policy" {
     == Stranded { disk: 2, policy: 4 }
 }
 
+test "mending the first reason may only move cores to the next" {
+  size = size_of(16, 16)
+  expect stranded_on(host_of([(32, 31)], reserve: 10), size) == Stranded { memory: 12 }
+  expect stranded_on(host_of([(32, 999)], reserve: 10), size) == Stranded { policy: 12 }
+}
+
 test "the reserve comes first from cores that couldn't be sold anyway" {
   size = size_of(16, 16)
   room = on_host(host_of([(20, 99)], reserve: 20), size)
