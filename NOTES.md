@@ -4,13 +4,27 @@
 - **What is the reserve for failures?** The spec doesn't say. Here each host keeps a percentage of
   its cores, memory and disk free, and 100 makes it a spare. That is not a simulated failover: the
   reserve may be left on any of the host's sockets, and a host whose guests already reach into its
-  reserve is pointed out, but other hosts don't keep more to make up for it.
+  reserve is pointed out, but other hosts don't keep more to make up for it. So a reserve can be of no
+  use: after the sales, its cores may be on one socket and its memory on another. Keeping it on each
+  socket would prevent that, and sell less.
 - **Which reason gets a core that is stranded for several?** The first of fragmentation, memory,
   disk and policy. So memory that is free on the wrong socket counts as memory. On a host under
-  maintenance, every free core counts as policy, and none as reserve.
+  maintenance, every free core counts as policy, and none as reserve. The memory and disk columns
+  can therefore overstate what buying more would free. The reverse order would blame a reserve
+  or a disk where memory is short too.
 - **May hosts be overcommitted?** Not here, since the cores could then not add up to the total.
   Guests that exceed their host are refused as bad input. An operator who overcommits lists the
   cores that may be handed out.
+- **Should a file that may be cut short be refused?** Here the last row needs no line ending, since
+  some spreadsheets write none. So a reserve of `100` that is cut to `10` puts a spare on sale, with no
+  warning. Requiring a line ending would catch that. A cut between rows would need a count of rows.
+- **May a quoted cell span lines?** Here it may, as CSV allows. So two stray quotes, such as ditto marks
+  in `w1,"` and `w2,"`, make one row of two, and w2's mark is lost with no warning. A guest can be lost
+  the same way, in an extra column. Refusing line breaks would catch that, and refuse long reasons too.
+- **Is `East` the cluster `east`?** Here it's another one, so a slip in case splits a cluster, or lets a
+  host be listed twice. So does a letter from another alphabet that looks the same.
+- **May a fleet's file be a link to another folder,** such as one sizes.csv for several fleets? Here
+  it's refused, with 2, so that the command reads nothing outside the folder that it's given.
 
 ## Rules that must always hold
 1. For any one size, a host's used, reserved, sellable and stranded cores add up exactly to its
