@@ -253,6 +253,52 @@ test "names that look different stay apart" with scenarios {
   })
 }
 
+// Checks that every command refuses the fleet, whatever its options.
+fn expect_always_refused(message: Str) {
+  for command in [
+    "sizes demo",
+    "clusters demo",
+    "clusters demo --size large",
+    "clusters demo --size unknown",
+    "hosts demo",
+    "hosts demo --size large --cluster north",
+  ] {
+    expect run_command(command) == refused(1, message)
+    expect run_command("{command} --csv") == refused(1, message)
+  }
+}
+
+const stray_quote =
+  "a quote isn't closed on its line: a cell can't hold a line break, so a quote may be stray"
+
+test "ditto marks don't lose a mark" with scenarios {
+  with_demo(() => {
+    write_file("demo/maintenance.csv", "{demo_maintenance}w1,\"\nw2,\"\n")
+    expect_always_refused("maintenance.csv:3: {stray_quote}")
+  })
+}
+
+test "ditto marks in an ignored column don't lose a guest" with scenarios {
+  with_demo(() => {
+    lines = [
+      "guest,host,socket,cores,memory_mib,disk_gib,owner",
+      "a,e1,0,4,16384,50,acme",
+      `b,e1,0,4,16384,50,"`,
+      `c,e2,0,16,65536,50,"`,
+    ]
+
+    write_file("demo/guests.csv", lines.map(line => "{line}\r\n").join(""))
+    expect_always_refused("guests.csv:3: {stray_quote}")
+  })
+}
+
+test "a heading doesn't swallow a mark" with scenarios {
+  with_demo(() => {
+    write_file("demo/maintenance.csv", "host,reason,\"\nw1,fan,\"\nw2,bios,\n")
+    expect_always_refused("maintenance.csv:1: {stray_quote}")
+  })
+}
+
 test "every report can be CSV, with the size on each row" with scenarios {
   with_demo(() => {
     counts = "machines,total,used,reserved,sellable,stranded,fragmentation,memory,disk,policy"
