@@ -92,9 +92,11 @@ pub spec fn Rows.is_in_step<T: csv.Csv + Owned>(self) -> Bool {
 
 pub data Malformed {}
 
-// Every row below the header that isn't blank, as the csv library reads it.
+// Every row below the header that isn't blank, as the csv library reads it. A text has no rows
+// unless each, like its header, is one line, so that none can have swallowed another.
 pub spec fn rows_in<T: csv.Csv + Owned>(text: Str) -> List<T> fails Malformed {
   opaque
+  if not is_one_line(headings(text) else fail Malformed {}) { fail Malformed {} }
   rows_after<T>(start(text) else fail Malformed {})
 }
 
@@ -103,8 +105,21 @@ spec fn rows_after<T: csv.Csv + Owned>(reader: csv.Reader) -> List<T> fails Malf
 
   (has_row, next) = step(reader) else fail Malformed {}
   if not has_row { return [] }
+  if not is_one_line(next.row) { fail Malformed {} }
   if next.row.all(cell => cell.is_blank()) { return rows_after<T>(next) }
   [record_at<T>(next) else fail Malformed {}] + rows_after<T>(next)
+}
+
+spec fn is_one_line(cells: [Text]) -> Bool {
+  every cell in cells {
+    every byte in cell.bytes { byte != '\n' and byte != '\r' }
+  }
+}
+
+// These aren't trimmed, which could hide a line break.
+fn headings(text: Str) -> List<Text>? {
+  reader = csv.named_reader(text, ',') catch _ { return none }
+  reader.names
 }
 
 fn start(text: Str) -> csv.Reader? {
