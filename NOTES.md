@@ -18,9 +18,8 @@
 - **Should a file that may be cut short be refused?** Here the last row needs no line ending, since
   some spreadsheets write none. So a reserve of `100` that is cut to `10` puts a spare on sale, with no
   warning. Requiring a line ending would catch that. A cut between rows would need a count of rows.
-- **May a quoted cell span lines?** Here it may, as CSV allows. So two stray quotes, such as ditto marks
-  in `w1,"` and `w2,"`, make one row of two, and w2's mark is lost with no warning. A guest can be lost
-  the same way, in an extra column. Refusing line breaks would catch that, and refuse long reasons too.
+- **Is a lone CR in a quoted cell a line break?** Here it is, and it's refused. Many editors show it as
+  one, so it could hide a row, and outside quotes it's refused too.
 - **Is `East` the cluster `east`?** Here it's another one, so a slip in case splits a cluster, or lets a
   host be listed twice. So does a letter from another alphabet that looks the same.
 - **May a fleet's file be a link to another folder,** such as one sizes.csv for several fleets? Here
@@ -38,6 +37,7 @@
 7. Input that is malformed or contradicts itself is refused, and never turned into a report.
 8. Each host is in exactly one cluster, each guest is charged once to the host and sockets that it
    names, and each mark reaches its host.
+9. A row is one line. No guest, mark, host or size is ever swallowed by another row.
 
 ## Other rules
 - The reserve is taken first from cores that couldn't be sold anyway. Only cores that are free count

@@ -44,6 +44,8 @@ The folder may be a link, but a file in it can't be a link to somewhere outside 
 | maintenance.csv | `host,reason` | `e3,firmware update` |
 | sizes.csv | `size,sockets,cores,memory_mib,disk_gib` | `huge,2,64,262144,800` |
 
+- A row is one line. A quoted cell may hold commas and doubled quotes, but a line break in any cell or
+  heading is refused, since two stray quotes, such as ditto marks, would make one row of several.
 - A host's `cores` and `memory_mib` have one number for each socket, joined by `+`. It keeps
   `reserve_percent` of its cores, memory and disk free for failures, rounded up.
 - A guest's `socket` counts from 0. One that spans sockets lists them, and what it uses on each, as
@@ -62,6 +64,7 @@ Proved for any four files that are accepted (src/listing.stet has the definition
 - Each listed host is in exactly one cluster, the one that its row names, with the sockets, disk and
   reserve of that row. There are no other hosts, and the sizes are exactly those listed.
 - Each guest is charged once, to the host and the sockets that it names. Each mark reaches its host.
+- No cell or heading holds a line break, so no row has swallowed another.
 - No row is passed over unless it's blank. No host, guest or size is listed twice, no guest or mark
   names a host or a socket that isn't there, and no guests exceed their host.
 

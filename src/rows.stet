@@ -23,7 +23,9 @@ pub fn open_rows<T: csv.Csv + Owned>(file: Str, text: Str) -> Rows<T> {
     result.text == text and result.is_in_step() and result.done.size == 0
   }
 
-  reader = past_header(text) catch e { fail bad_csv(file, e) }
+  var reader = csv.named_reader(text, ',') catch e { fail bad_csv(file, text, e) }
+  if has_line_break(reader.names) { fail broken_row(file, reader.line) }
+  reader.rename_columns(name => name.trim()) catch e { fail bad_csv(file, text, e) }
 
   // This is checked even if there are no rows, so that a failed export of the guests or the
   // maintenance marks isn't taken to mean that there are none.
@@ -34,12 +36,6 @@ pub fn open_rows<T: csv.Csv + Owned>(file: Str, text: Str) -> Rows<T> {
   }
 
   Rows<T> { file, reader, text }
-}
-
-fn past_header(text: Str) -> csv.Reader {
-  var reader = csv.named_reader(text, ',')
-  reader.rename_columns(name => name.trim())
-  reader
 }
 
 // Returns each row once and in order, and then none. A malformed row is never passed over.
@@ -53,12 +49,13 @@ pub fn Rows.next<T: csv.Csv + Owned>(edit self) -> T? {
     if result is none { rows_in<T>(@text) == @done } else { @is_in_step() }
   }
 
-  while (@reader.next() catch e { fail bad_csv(@file, e) }) {
+  while (@reader.next() catch e { fail bad_csv(@file, @text, e) }) {
     invariant @done == old @done
     invariant if rows_after<T>(@reader) succeeds {
       rows_after<T>(old @reader) == rows_after<T>(@reader)
     }
 
+    if has_line_break(@reader.row) { fail broken_row(@file, @reader.line) }
     if @reader.row.all(cell => cell.is_blank()) { continue }  // A spreadsheet's blank row.
     row = @reader.decode<T>(csv.RecordOptions { trim_cells: true }) catch e {
       fail @locate(BadRow { message: "{e.column}: {e.message}" })
@@ -76,8 +73,34 @@ pub fn Rows.locate<T>(self, bad: BadRow) -> BadInput {
   BadInput { file: @file, line: @reader.line, message: bad.message }
 }
 
-fn bad_csv(file: Str, error: csv.ParseError) -> BadInput {
+const line_breaks = ascii_set("\r\n")
+
+// CSV allows these in a quoted cell, but then two stray quotes would make one row of several.
+fn has_line_break(cells: [Text]) -> Bool {
+  claim result == not is_one_line(cells)
+
+  cells.any(cell => cell.bytes.find_in(line_breaks) is not none)
+}
+
+fn broken_row(file: Str, line: Int) -> BadInput {
+  message =
+    "a quote isn't closed on its line: a cell can't hold a line break, so a quote may be stray"
+  BadInput { file, line, message }
+}
+
+// After a stray quote, the csv library may fail on a later line, and for some other reason.
+fn bad_csv(file: Str, text: Str, error: csv.ParseError) -> BadInput {
+  if text.lines().first_items(error.line).find_where(line => leaves_quote_open(line)) is some(at) {
+    return broken_row(file, at + 1)
+  }
+
   BadInput { file, line: error.line, message: "{error.kind.message()}" }
+}
+
+fn leaves_quote_open(line: Str) -> Bool {
+  if not line.has('"') { return false }  // Most lines needn't be parsed again.
+  _ = csv.rows(line.cut('\r').0, ',') catch e { return e.kind is :unclosed_quote }
+  false
 }
 
 // The rest of this file is for the claims.
@@ -111,6 +134,7 @@ spec fn rows_after<T: csv.Csv + Owned>(reader: csv.Reader) -> List<T> fails Malf
 }
 
 spec fn is_one_line(cells: [Text]) -> Bool {
+  opaque
   every cell in cells {
     every byte in cell.bytes { byte != '\n' and byte != '\r' }
   }
@@ -123,7 +147,9 @@ fn headings(text: Str) -> List<Text>? {
 }
 
 fn start(text: Str) -> csv.Reader? {
-  past_header(text) catch _ { return none }
+  var reader = csv.named_reader(text, ',') catch _ { return none }
+  reader.rename_columns(name => name.trim()) catch _ { return none }
+  reader
 }
 
 fn step(take reader: csv.Reader) -> (Bool, csv.Reader)? {

@@ -29,7 +29,7 @@ expect problem_in("name,count\n ,1\n") == "2: name: can't be blank"
 expect problem_in("name,count\na,-1\n") == "2: count: must be from 0 to 255"
 expect problem_in("name,count\na,\n") == "2: count: is empty, but must be a whole number"
 expect problem_in("name,count\na\n") == "2: a row has a different number of cells than the header"
-expect problem_in("name,count\n\"a,1\n") == "2: a quote isn't closed"
+expect problem_in("name,count\n\"a,1\n") == "2: {stray_quote}"
 expect problem_in("name,count, name\n") == "1: two columns have the same name"
 
 const stray_quote =
