@@ -299,6 +299,23 @@ test "a heading doesn't swallow a mark" with scenarios {
   })
 }
 
+const cut_short =
+  "the last line has no line ending, so the file may be cut short: add a line ending if it's whole"
+
+test "a reserve that is cut from 100 to 10 doesn't put the spare on sale" with scenarios {
+  with_demo(() => {
+    write_file("demo/hosts.csv", demo_hosts[..demo_hosts.size - 2])
+    expect_always_refused("hosts.csv:8: {cut_short}")
+  })
+}
+
+test "a file that is cut after its header doesn't lose its marks" with scenarios {
+  with_demo(() => {
+    write_file("demo/maintenance.csv", "host,reason")
+    expect_always_refused("maintenance.csv:1: {cut_short}")
+  })
+}
+
 test "every report can be CSV, with the size on each row" with scenarios {
   with_demo(() => {
     counts = "machines,total,used,reserved,sellable,stranded,fragmentation,memory,disk,policy"
