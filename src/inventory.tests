@@ -7,11 +7,15 @@ fn files(
   mark_rows: Str = "",
 ) -> Files {
   Files {
-    hosts: "host,cluster,cores,memory_mib,disk_gib,reserve_percent\n{host_rows}",
-    guests: "guest,host,socket,cores,memory_mib,disk_gib\n{guest_rows}",
-    maintenance: "host,reason\n{mark_rows}",
-    sizes: "size,sockets,cores,memory_mib,disk_gib\n{size_rows}",
+    hosts: file_of("host,cluster,cores,memory_mib,disk_gib,reserve_percent", host_rows),
+    guests: file_of("guest,host,socket,cores,memory_mib,disk_gib", guest_rows),
+    maintenance: file_of("host,reason", mark_rows),
+    sizes: file_of("size,sockets,cores,memory_mib,disk_gib", size_rows),
   }
+}
+
+fn file_of(header: Str, rows: Str) -> Text {
+  if rows.is_empty() { "{header}\n" } else { "{header}\n{rows}\n" }
 }
 
 fn problem_in(input: Files) -> Text {
@@ -130,4 +134,49 @@ fn assess(input: Files) {
   for cluster in fleet.clusters {
     for size in fleet.sizes { _ = room.on_hosts(cluster.hosts, size) }
   }
+}
+
+const cut_short =
+  "the last line has no line ending, so the file may be cut short: add a line ending if it's whole"
+
+test "a file that stops anywhere inside a line is said to be cut there" {
+  whole = files(
+    "a,east,8+4,64+32,100,10\n\nb,\"far, west\",1,1,1,100",
+    "small,1,2,8,10\nlarge,2,8,64,100",
+    "g,a,1+0,4+1,30+5,20\n,,,,,\nh,a,0,1,1,10",
+    "a,\"2\"\" disk\"\nb,fan",
+  )
+
+  expect problem_in(whole) == "accepted"
+  for (line, text) in cuts(whole.hosts) {
+    expect problem_in(Files { ..whole, hosts: text }) == "hosts.csv:{line}: {cut_short}"
+  }
+
+  for (line, text) in cuts(whole.guests) {
+    expect problem_in(Files { ..whole, guests: text }) == "guests.csv:{line}: {cut_short}"
+  }
+
+  for (line, text) in cuts(whole.maintenance) {
+    expect problem_in(Files { ..whole, maintenance: text }) == "maintenance.csv:{line}: {cut_short}"
+  }
+
+  for (line, text) in cuts(whole.sizes) {
+    expect problem_in(Files { ..whole, sizes: text }) == "sizes.csv:{line}: {cut_short}"
+  }
+}
+
+// Every start of the text that stops inside a line, with either line ending, and that line's
+// number.
+fn cuts(text: Str) -> List<(Int, Text)> {
+  var found = List<(Int, Text)>()
+  for ending in ["\n", "\r\n"] {
+    var above = ""
+    for at, line in text.lines() {
+      ended = "{line}{ending}"
+      for size in 1..ended.size { found.push((at + 1, "{above}{ended[..size]}")) }
+      above.add(ended)
+    }
+  }
+
+  found
 }

@@ -116,9 +116,10 @@ pub spec fn Rows.is_in_step<T: csv.Csv + Owned>(self) -> Bool {
 pub data Malformed {}
 
 // Every row below the header that isn't blank, as the csv library reads it. A text has no rows
-// unless each, like its header, is one line, so that none can have swallowed another.
+// unless each, like its header, is one whole line, so that none was cut or has swallowed another.
 pub spec fn rows_in<T: csv.Csv + Owned>(text: Str) -> List<T> fails Malformed {
   opaque
+  if text.bytes.last() is some(byte) and byte != '\n' { fail Malformed {} }
   if not is_one_line(headings(text) else fail Malformed {}) { fail Malformed {} }
   rows_after<T>(start(text) else fail Malformed {})
 }

@@ -20,7 +20,9 @@ fn problem_in(text: Str) -> Text {
 }
 
 expect pairs_in("name,count\n").is_empty()
-expect pairs_in("\u{feff}count, rack, name\r\n1, r7, a\r\n\r\n,,\r\n2,,\"b,c\"") == ["a=1", "b,c=2"]
+
+expect pairs_in("\u{feff}count, rack, name\r\n1, r7, a\r\n\r\n,,\r\n2,,\"b,c\"\r\n")
+  == ["a=1", "b,c=2"]
 
 expect problem_in("") == `0: the header has no column "name"`
 expect problem_in("name,cuont\n") == `0: the header has no column "count"`
