@@ -15,9 +15,8 @@
 - **May hosts be overcommitted?** Not here, since the cores could then not add up to the total.
   Guests that exceed their host are refused as bad input. An operator who overcommits lists the
   cores that may be handed out.
-- **Should a file that may be cut short be refused?** Here the last row needs no line ending, since
-  some spreadsheets write none. So a reserve of `100` that is cut to `10` puts a spare on sale, with no
-  warning. Requiring a line ending would catch that. A cut between rows would need a count of rows.
+- **Is a file that is cut inside a character "cut short", or "not UTF-8"?** It's both. Here it gives 2,
+  as any file that isn't UTF-8 does, so its message names no line. It never gives a report.
 - **Is a lone CR in a quoted cell a line break?** Here it is, and it's refused. Many editors show it as
   one, so it could hide a row, and outside quotes it's refused too.
 - **Is `East` the cluster `east`?** Here it's another one, so a slip in case splits a cluster, or lets a
@@ -38,6 +37,7 @@
 8. Each host is in exactly one cluster, each guest is charged once to the host and sockets that it
    names, and each mark reaches its host.
 9. A row is one line. No guest, mark, host or size is ever swallowed by another row.
+10. A file that stops inside a row never gives a report.
 
 ## Other rules
 - The reserve is taken first from cores that couldn't be sold anyway. Only cores that are free count
@@ -51,7 +51,8 @@
   it becomes an ordinary one, and accents are joined to their letters (NFC).
 - Around any other cell, or a heading, only ASCII spaces are dropped.
 - A host, guest or size that is listed twice is refused, and so is a guest or a mark on an unknown
-  host. Only the first problem is reported.
+  host. Only the first problem is reported, but a missing last line ending comes before any other
+  problem in its file. An empty file is refused for having no header.
 - sizes.csv must list at least one size. The other files may have just a header.
 - With `--cluster`, the opening count of free cores covers only that cluster.
 - CSV output has no opening lines, and holds names in their plain spelling, with nothing escaped for

@@ -46,6 +46,9 @@ The folder may be a link, but a file in it can't be a link to somewhere outside 
 
 - A row is one line. A quoted cell may hold commas and doubled quotes, but a line break in any cell or
   heading is refused, since two stray quotes, such as ditto marks, would make one row of several.
+- Every file must end with a line ending, LF or CR LF, or it's refused as possibly cut short. Some
+  spreadsheets' exports need one added. A file that is cut exactly between rows can't be detected: it
+  gives a report without the lost rows.
 - A host's `cores` and `memory_mib` have one number for each socket, joined by `+`. It keeps
   `reserve_percent` of its cores, memory and disk free for failures, rounded up.
 - A guest's `socket` counts from 0. One that spans sockets lists them, and what it uses on each, as
@@ -64,7 +67,7 @@ Proved for any four files that are accepted (src/listing.stet has the definition
 - Each listed host is in exactly one cluster, the one that its row names, with the sockets, disk and
   reserve of that row. There are no other hosts, and the sizes are exactly those listed.
 - Each guest is charged once, to the host and the sockets that it names. Each mark reaches its host.
-- No cell or heading holds a line break, so no row has swallowed another.
+- No cell or heading holds a line break, so no row has swallowed another. No file stops inside a row.
 - No row is passed over unless it's blank. No host, guest or size is listed twice, no guest or mark
   names a host or a socket that isn't there, and no guests exceed their host.
 

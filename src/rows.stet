@@ -23,6 +23,9 @@ pub fn open_rows<T: csv.Csv + Owned>(file: Str, text: Str) -> Rows<T> {
     result.text == text and result.is_in_step() and result.done.size == 0
   }
 
+  // This comes first, since a cut may also have left the last row malformed.
+  if not text.is_empty() and not text.ends_with("\n") { fail unended_line(file, text) }
+
   var reader = csv.named_reader(text, ',') catch e { fail bad_csv(file, text, e) }
   if has_line_break(reader.names) { fail broken_row(file, reader.line) }
   reader.rename_columns(name => name.trim()) catch e { fail bad_csv(file, text, e) }
@@ -71,6 +74,11 @@ pub fn Rows.next<T: csv.Csv + Owned>(edit self) -> T? {
 // Says where the latest row is.
 pub fn Rows.locate<T>(self, bad: BadRow) -> BadInput {
   BadInput { file: @file, line: @reader.line, message: bad.message }
+}
+
+fn unended_line(file: Str, text: Str) -> BadInput {
+  message = "the last line has no line ending, so the file may be cut short: add a line ending if it's whole"
+  BadInput { file, line: text.count("\n") + 1, message }
 }
 
 const line_breaks = ascii_set("\r\n")
