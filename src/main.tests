@@ -316,6 +316,25 @@ test "a file that is cut after its header doesn't lose its marks" with scenarios
   })
 }
 
+test "a slip in case doesn't let a marked host be listed again, and sold" with scenarios {
+  with_demo(() => {
+    write_file("demo/hosts.csv", "{demo_hosts}E3,east,32+32,131072+131072,2000,10\n")
+    expect_always_refused(`hosts.csv:9: host "E3" differs only in case from "e3"`)
+  })
+}
+
+test "a slip in case doesn't split a cluster" with scenarios {
+  with_demo(() => {
+    write_file("demo/hosts.csv", demo_hosts.replace("e2,east", "e2,East"))
+    expect_always_refused(`hosts.csv:3: cluster "East" differs only in case from "east"`)
+    write_file(
+      "demo/hosts.csv",
+      demo_hosts.replace("e1,east", "e1,évry").replace("e3,east", "e3,E\u{301}vry"),
+    )
+    expect_always_refused(`hosts.csv:4: cluster "Évry" differs only in case from "évry"`)
+  })
+}
+
 test "every report can be CSV, with the size on each row" with scenarios {
   with_demo(() => {
     counts = "machines,total,used,reserved,sellable,stranded,fragmentation,memory,disk,policy"
