@@ -1,7 +1,7 @@
 // Turns the four input files into a fleet, and refuses any that contradict each other.
 import csv
 import ./hosts { Amount, Host, Overcommitted, Percent, Pool, Socket }
-import ./listing { Listing, are_listed_sizes, is_within, listed_in, share }
+import ./listing { Listing, are_listed_sizes, has_no_slip_in_case, is_within, listed_in, share }
 import ./names { Name }
 import ./rows { BadInput, BadRow, open_rows, rows_in }
 import ./sizes { MachineSize, Positive, splits_evenly }
@@ -18,6 +18,7 @@ pub data Fleet { clusters: List<Cluster>, sizes: List<MachineSize> }
 pub fn parse_fleet(files: Files) -> Fleet {
   // Files that contradict each other never give a fleet.
   claim if succeeds { listed_in(files).is_consistent() }
+  claim if succeeds { has_no_slip_in_case(listed_in(files).hosts) }
 
   // The fleet has each listed host once, with its guests and its marks, and each listed size.
   claim if succeeds { listed_in(files).is_grouped_as(result.clusters) }

@@ -1,7 +1,9 @@
 // What it means for a fleet to be the one that the files list, for the claims. Like rules.stet,
 // this shares no function with the code that it judges.
+import unicode
 import ./hosts { Amount, Host }
 import ./inventory { Cluster, Files, GuestRow, HostRow, MarkRow, SizeRow }
+import ./names { Name }
 import ./rows { Malformed, rows_in }
 import ./sizes { MachineSize }
 
@@ -78,6 +80,19 @@ pub spec fn Listing.is_consistent(self) -> Bool {
       )
     )
     and @marks.all(mark => @hosts.any(row => row.host == mark.host))
+}
+
+// No host is doubled, and no cluster split, by a name that is written in two cases.
+pub spec fn has_no_slip_in_case(rows: [HostRow]) -> Bool {
+  every a in rows {
+    every b in rows {
+      not is_slip_in_case(a.host, b.host) and not is_slip_in_case(a.cluster, b.cluster)
+    }
+  }
+}
+
+spec fn is_slip_in_case(a: Name, b: Name) -> Bool {
+  a != b and unicode.equals_no_case(Text(a), Text(b))
 }
 
 // Each part of the guest has cores, memory and a socket that exists.

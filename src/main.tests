@@ -335,6 +335,39 @@ test "a slip in case doesn't split a cluster" with scenarios {
   })
 }
 
+test "a guest, a mark and --cluster need the exact case" with scenarios {
+  with_demo(() => {
+    expect run_command("hosts demo --cluster East")
+      == refused(2, `there's no cluster "East" (the choices are: east, west, north)`)
+    write_file("demo/maintenance.csv", "host,reason\nE3,fan\n")
+    expect_always_refused(`maintenance.csv:2: host "E3" isn't in hosts.csv`)
+    write_file("demo/guests.csv", "{demo_guests}extra,E3,0,1,1,1\n")
+    expect_always_refused(`guests.csv:10: host "E3" isn't in hosts.csv`)
+  })
+}
+
+test "guests and sizes may differ only in case, and so may a host and a cluster" with scenarios {
+  with_demo(() => {
+    write_file(
+      "demo/hosts.csv",
+      "{demo_hosts.lines()[0]}\r\nh1,West,16,65536,500,0\r\nwest,east,16,65536,500,0\r\n",
+    )
+    write_file(
+      "demo/guests.csv",
+      "{demo_guests.lines()[0]}\r\ndb,h1,0,2,8192,20\r\nDB,h1,0,2,8192,20\r\n\r\n",
+    )
+    write_file("demo/maintenance.csv", "host,reason\r\nwest,\"swap, 2.5\"\" disk\"\r\n")
+    write_file("demo/sizes.csv", "{demo_sizes.lines()[0]}\ns,1,4,16384,50\nS,1,8,16384,50\n")
+    expect run_command("hosts demo --csv") == printed("""
+      size,cluster,host,machines,total,used,reserved,sellable,stranded,fragmentation,memory,disk,policy,note
+      s,West,h1,3,16,4,0,12,0,0,0,0,0,
+      s,east,west,0,16,0,0,0,16,0,0,0,16,"maintenance: swap, 2.5"" disk"
+      S,West,h1,1,16,4,0,8,4,4,0,0,0,
+      S,east,west,0,16,0,0,0,16,0,0,0,16,"maintenance: swap, 2.5"" disk"
+      """)
+  })
+}
+
 test "every report can be CSV, with the size on each row" with scenarios {
   with_demo(() => {
     counts = "machines,total,used,reserved,sellable,stranded,fragmentation,memory,disk,policy"
