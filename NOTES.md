@@ -19,8 +19,6 @@
   as any file that isn't UTF-8 does, so its message names no line. It never gives a report.
 - **Is a lone CR in a quoted cell a line break?** Here it is, and it's refused. Many editors show it as
   one, so it could hide a row, and outside quotes it's refused too.
-- **Is `East` the cluster `east`?** Here it's another one, so a slip in case splits a cluster, or lets a
-  host be listed twice. So does a letter from another alphabet that looks the same.
 - **May a fleet's file be a link to another folder,** such as one sizes.csv for several fleets? Here
   it's refused, with 2, so that the command reads nothing outside the folder that it's given.
 
@@ -38,6 +36,7 @@
    names, and each mark reaches its host.
 9. A row is one line. No guest, mark, host or size is ever swallowed by another row.
 10. A file that stops inside a row never gives a report.
+11. No two hosts, and no two clusters, have names that differ only in case.
 
 ## Other rules
 - The reserve is taken first from cores that couldn't be sold anyway. Only cores that are free count
@@ -46,9 +45,11 @@
 - A maintenance mark has no dates: it applies as long as it is in the file. A host may have several.
 - Clusters that tie are ranked by name, in byte order. Hosts are listed cluster by cluster, and both
   they and the sizes keep the order of their files.
-- Names are case-sensitive. A name, in a file or on the command line, is read in its plain spelling:
+- A name, in a file or on the command line, is read in its plain spelling:
   invisible characters and any spaces around it are dropped, a no-break or other Unicode space inside
   it becomes an ordinary one, and accents are joined to their letters (NFC).
+- Case is compared on plain spellings, a letter at a time. So `ß` and `ss` are different names, and so
+  are `İ` and `i`. A host and a cluster may have the same name, in any case.
 - Around any other cell, or a heading, only ASCII spaces are dropped.
 - A host, guest or size that is listed twice is refused, and so is a guest or a mark on an unknown
   host. Only the first problem is reported, but a missing last line ending comes before any other

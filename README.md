@@ -55,7 +55,11 @@ The folder may be a link, but a file in it can't be a link to somewhere outside 
   in `db-1,w1,0+1,8+8,32768+32768,500`. One that names a socket twice, as in `0+0`, is charged for
   both parts there, and for its disk once.
 - Names that differ only in invisible characters, in the kind of space, in spaces around them or in how
-  an accent was typed are the same name. Case counts.
+  an accent was typed are the same name.
+- Two hosts, or two clusters, that differ only in case (by Unicode's simple case folding) are refused.
+  Guests and sizes may differ that way. A guest, a mark, `--cluster` and `--size` need the exact case.
+  Look-alike letters of different alphabets, such as a Latin and a Cyrillic `e`, stay different, so
+  they can still double a host or split a cluster with no warning.
 - A size takes equal parts of its cores and memory from exactly `sockets` different sockets of one host.
 
 The exit code is 1 for input that is malformed or contradicts itself (the message names the file and
@@ -70,6 +74,7 @@ Proved for any four files that are accepted (src/listing.stet has the definition
 - No cell or heading holds a line break, so no row has swallowed another. No file stops inside a row.
 - No row is passed over unless it's blank. No host, guest or size is listed twice, no guest or mark
   names a host or a socket that isn't there, and no guests exceed their host.
+- No two hosts, and no two clusters, differ only in case.
 
 Proved for every host and size (src/rules.stet has the definitions):
 - Used, reserved, sellable and stranded cores add up exactly to the total, and none is negative.
@@ -89,11 +94,11 @@ Proved for every host and size (src/rules.stet has the definitions):
 The proofs start from rows, as the csv library reads them, and stop at the counts. They don't show
 that a run finishes, and an overflow is checked at run time. These are only tested:
 - Before the rows: opening the right files, checking headers, turning cells such as `32+32` into
-  numbers, and deciding which spellings are the same name.
+  numbers, and reducing a name to its plain spelling.
 - That valid input is accepted, and the message and exit code for input that isn't.
 - After the counts: which hosts and sizes a command reports on, the order of clusters in `hosts`, the
   opening lines and notes, and printing each number in its column.
 
 All three reports, as tables and as CSV, are compared with a plain model that tries every placement,
-on 150 small fleets. The built program is tested on 20,000 hosts. A report on 200,000 hosts,
+on 170 small fleets. The built program is tested on 20,000 hosts. A report on 200,000 hosts,
 1.9 million guests and 8 sizes took 2 to 5 seconds and 300 MB.

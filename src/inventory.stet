@@ -1,5 +1,6 @@
 // Turns the four input files into a fleet, and refuses any that contradict each other.
 import csv
+import unicode
 import ./hosts { Amount, Host, Overcommitted, Percent, Pool, Socket }
 import ./listing { Listing, are_listed_sizes, has_no_slip_in_case, is_within, listed_in, share }
 import ./names { Name }
@@ -125,14 +126,25 @@ spec fn Roster.follows(self, listing: Listing) -> Bool {
 
 fn read_roster(files: Files) -> Roster {
   claim if succeeds { result.follows(listed_in(files)) }
+  claim if succeeds { has_no_slip_in_case(listed_in(files).hosts) }
 
   var roster = Roster {}
+  var host_names = Spellings { kind: "host" }, cluster_names = Spellings { kind: "cluster" }
   var host_rows = open_rows<HostRow>("hosts.csv", files.hosts)
   while host_rows.next() is some(row) {
     invariant host_rows.text == files.hosts, host_rows.is_in_step()
     invariant roster.follows(Listing { hosts: host_rows.done })
+    invariant every done in host_rows.done {
+      host_names.has(done.host) and cluster_names.has(done.cluster)
+    }
 
-    roster.add_host(row) catch e { fail host_rows.locate(e) }
+    {
+      roster.add_host(row)
+      host_names.add(row.host)
+      cluster_names.add(row.cluster)
+    } catch e {
+      fail host_rows.locate(e)
+    }
   }
 
   var guest_rows = open_rows<GuestRow>("guests.csv", files.guests)
@@ -157,6 +169,25 @@ fn read_roster(files: Files) -> Roster {
   }
 
   roster
+}
+
+// The names of one kind, such as "host", each of which may be written in only one case.
+type Spellings { kind: Text, by_folded: Map<List<u8>, Name> = Map() }
+
+spec fn Spellings.has(self, name: Name) -> Bool {
+  @by_folded.get(unicode.folded(Text(name))) == name
+}
+
+fn Spellings.add(edit self, name: Name) {
+  claim if succeeds { @has(name) }
+  claim every other: Name {
+    if (old self).has(other) { @has(other) }
+  }
+
+  first = @by_folded.get_or_insert(unicode.fold_simple(Text(name)).bytes, name)
+  if first != name {
+    fail BadRow { message: "{@kind} \"{name}\" differs only in case from \"{first}\"" }
+  }
 }
 
 fn Roster.add_host(edit self, row: HostRow) {

@@ -244,7 +244,7 @@ test "what can't be seen in a name never changes the outcome" with scenarios {
 
 test "names that look different stay apart" with scenarios {
   with_demo(() => {
-    names = ["a b", "a  b", "ab", "Ab", "áb", "a2", "a²", "東京"]
+    names = ["a b", "a  b", "ab", "áb", "a2", "a²", "東京"]
     rows = names.map(name => "{name},{name},1,1,1,0\n").join("")
     write_file("demo/hosts.csv", demo_hosts + rows)
     lines = run_command("hosts demo --size huge --csv").stdout.lines().map(line => "{line}")
@@ -417,26 +417,26 @@ fn expect_report(fleet: Model, command: Str, lines: [Text]) {
 
 fn expect_as_modeled(fleet: Model) {
   for (name, text) in fleet.files() { write_file("demo/{name}", text) }
-  if fleet.is_valid() {
+  if fleet.bad_file() is some(file) {
+    outcome = run_command("hosts demo")
+    expect (outcome.exit_code, outcome.stdout) == (1, "")
+    expect outcome.stderr.starts_with("stranded: {file}:")
+  } else {
     reports = fleet.reports()
     expect_report(fleet, "sizes", reports.sizes)
     expect_report(fleet, "clusters", reports.clusters)
     expect_report(fleet, "hosts", reports.hosts)
-  } else {
-    outcome = run_command("hosts demo")
-    expect (outcome.exit_code, outcome.stdout) == (1, "")
-    expect outcome.stderr.starts_with("stranded: guests.csv:")
   }
 }
 
 test "every report agrees with a plain model" with scenarios {
   with_demo(() => {
-    var rng = random.new(1), refusals = 0, reasons = [0; 4]
-    for _ in 0..150 {
+    var rng = random.new(1), refusals = Map<Text, Int>(), reasons = [0; 4]
+    for _ in 0..170 {
       fleet = model.draw(edit rng)
       expect_as_modeled(fleet)
-      if not fleet.is_valid() {
-        refusals += 1
+      if fleet.bad_file() is some(file) {
+        refusals.increment(file)
         continue
       }
 
@@ -446,6 +446,7 @@ test "every report agrees with a plain model" with scenarios {
     }
 
     // The fleets really do include bad ones, and each reason.
-    expect refusals >= 10 and reasons.all(fleets => fleets >= 10)
+    expect refusals["hosts.csv"] >= 10 and refusals["guests.csv"] >= 10
+    expect reasons.all(fleets => fleets >= 10)
   })
 }

@@ -17,13 +17,13 @@ data Shape { name: Text, sockets: Int, cores: Int, memory: Int, disk: Int }
 pub type Model { hosts: List<Host>, guests: List<Guest>, marked: List<Text>, sizes: List<Shape> }
 
 // Draws a small fleet. Now and then its guests exceed a host, or name a socket or a host that
-// isn't there.
+// isn't there, or a name has a slip in case.
 pub fn draw(edit rng: Rng) -> Model {
   hosts = List.filled_by(1 + rng.below(5), number => {
     sockets = 1 + rng.below(3)
     Host {
-      name: "h{9 - number}",
-      cluster: ["west", "east", "Z"][rng.below(3)],
+      name: if rng.chance(0.02) { "H9" } else { "h{9 - number}" },
+      cluster: if rng.chance(0.04) { "East" } else { ["west", "east", "Z"][rng.below(3)] },
       cores: List.filled_by(sockets, _ => 2 + rng.below(6)),
       memory: List.filled_by(sockets, _ => 2 + rng.below(8)),
       disk: 1 + rng.below(9),
@@ -86,7 +86,25 @@ pub fn Model.files(self) -> List<(Text, Text)> {
 
 fn joined(numbers: [Int], separator: Str) -> Text { numbers.map(n => "{n}").join(separator) }
 
-pub fn Model.is_valid(self) -> Bool {
+// The file that has to be refused, if there is one.
+pub fn Model.bad_file(self) -> Text? {
+  if not @has_valid_hosts() { return "hosts.csv" }
+  if not @has_valid_guests() { return "guests.csv" }
+  none
+}
+
+// The drawn names are all ASCII.
+fn Model.has_valid_hosts(self) -> Bool {
+  @hosts.all(host => {
+    @hosts.count(other => other.name.lower_ascii() == host.name.lower_ascii()) == 1
+      and @hosts.all(
+        other => other.cluster == host.cluster
+          or other.cluster.lower_ascii() != host.cluster.lower_ascii()
+      )
+  })
+}
+
+fn Model.has_valid_guests(self) -> Bool {
   @guests.all(
     guest => @hosts.any(
       host => host.name == guest.host and guest.sockets.all(at => at < host.cores.size)
