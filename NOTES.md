@@ -1,26 +1,10 @@
 # Notes
 
 ## Open questions about the spec
-- **What is the reserve for failures?** The spec doesn't say. Here each host keeps a percentage of
-  its cores, memory and disk free, and 100 makes it a spare. That is not a simulated failover: the
-  reserve may be left on any of the host's sockets, and a host whose guests already reach into its
-  reserve is pointed out, but other hosts don't keep more to make up for it. So a reserve can be of no
-  use: after the sales, its cores may be on one socket and its memory on another. Keeping it on each
-  socket would prevent that, and sell less.
-- **Which reason gets a core that is stranded for several?** The first of fragmentation, memory,
-  disk and policy. So memory that is free on the wrong socket counts as memory. On a host under
-  maintenance, every free core counts as policy, and none as reserve. The memory and disk columns
-  can therefore overstate what buying more would free. The reverse order would blame a reserve
-  or a disk where memory is short too.
-- **May hosts be overcommitted?** Not here, since the cores could then not add up to the total.
-  Guests that exceed their host are refused as bad input. An operator who overcommits lists the
-  cores that may be handed out.
 - **Is a file that is cut inside a character "cut short", or "not UTF-8"?** It's both. Here it gives 2,
   as any file that isn't UTF-8 does, so its message names no line. It never gives a report.
 - **Is a lone CR in a quoted cell a line break?** Here it is, and it's refused. Many editors show it as
   one, so it could hide a row, and outside quotes it's refused too.
-- **May a fleet's file be a link to another folder,** such as one sizes.csv for several fleets? Here
-  it's refused, with 2, so that the command reads nothing outside the folder that it's given.
 
 ## Rules that must always hold
 1. For any one size, a host's used, reserved, sellable and stranded cores add up exactly to its
@@ -39,8 +23,15 @@
 11. No two hosts, and no two clusters, have names that differ only in case.
 
 ## Other rules
+- The reserve is a percentage of each whole host, wherever it's left on the sockets. So after the sales,
+  its cores may be on one socket and its memory on another. A host whose guests reach into its reserve
+  is pointed out, but other hosts don't keep more to make up for it.
 - The reserve is taken first from cores that couldn't be sold anyway. Only cores that are free count
   as reserved, so a host whose guests reach into its reserve shows less than its percentage.
+- A stranded core is blamed on the first reason that applies, in the order fragmentation, memory, disk
+  and policy. On a host under maintenance, every free core counts as policy, and none as reserve.
+- An overcommitted host is refused. An operator who overcommits lists the cores that may be handed out.
+- A file that links outside the fleet's folder, or isn't UTF-8, gives 2. A closed pipe gives 141.
 - A size that needs no disk can be sold on a host whose disk is full or short of its reserve.
 - A maintenance mark has no dates: it applies as long as it is in the file. A host may have several.
 - Clusters that tie are ranked by name, in byte order. Hosts are listed cluster by cluster, and both
