@@ -67,7 +67,7 @@ line), 2 for a wrong command line or a file that can't be read as UTF-8 text, an
 can't be written. A closed pipe, as with `| head`, ends it quietly with 141.
 
 ## What is proved, and what is tested
-Proved for any four files that are accepted (src/listing.stet has the definitions):
+Proved for any four files that are accepted (src/listing.stet and src/rows.stet have the definitions):
 - Each listed host is in exactly one cluster, the one that its row names, with the sockets, disk and
   reserve of that row. There are no other hosts, and the sizes are exactly those listed.
 - Each guest is charged once, to the host and the sockets that it names. Each mark reaches its host.
