@@ -1,10 +1,8 @@
 # Notes
 
 ## Open questions about the spec
-- **Is a file that is cut inside a character "cut short", or "not UTF-8"?** It's both. Here it gives 2,
-  as any file that isn't UTF-8 does, so its message names no line. It never gives a report.
-- **Is a lone CR in a quoted cell a line break?** Here it is, and it's refused. Many editors show it as
-  one, so it could hide a row, and outside quotes it's refused too.
+- **Should `moves` refuse a heading such as `Pinned`?** Here it's an extra column, and is ignored like
+  any other, so its guests may move. The plan then says that 0 guests are pinned, but CSV doesn't.
 
 ## Rules that must always hold
 1. For any one size, a host's used, reserved, sellable and stranded cores add up exactly to its
@@ -21,6 +19,11 @@
 9. A row is one line. No guest, mark, host or size is ever swallowed by another row.
 10. A file that stops inside a row never gives a report.
 11. No two hosts, and no two clusters, have names that differ only in case.
+12. A plan can be stopped after any move. With the moves so far written into guests.csv, the fleet is
+    accepted, and the reports show exactly that row's count of machines.
+13. No move touches a pinned guest or a host under maintenance, leaves its cluster, takes from a
+    reserve, or costs any host a machine of the size that is planned for.
+14. Every move is needed: without it, its step would gain nothing.
 
 ## Other rules
 - The reserve is a percentage of each whole host, wherever it's left on the sockets. So after the sales,
@@ -31,7 +34,9 @@
 - A stranded core is blamed on the first reason that applies, in the order fragmentation, memory, disk
   and policy. On a host under maintenance, every free core counts as policy, and none as reserve.
 - An overcommitted host is refused. An operator who overcommits lists the cores that may be handed out.
-- A file that links outside the fleet's folder, or isn't UTF-8, gives 2. A closed pipe gives 141.
+- A file that links outside the fleet's folder, or isn't UTF-8, gives 2, even if it's so because it was
+  cut inside a character. A closed pipe gives 141.
+- A lone CR is a line break, so it's refused in a quoted cell too.
 - A size that needs no disk can be sold on a host whose disk is full or short of its reserve.
 - A maintenance mark has no dates: it applies as long as it is in the file. A host may have several.
 - Clusters that tie are ranked by name, in byte order. Hosts are listed cluster by cluster, and both
@@ -46,6 +51,14 @@
   host. Only the first problem is reported, but a missing last line ending comes before any other
   problem in its file. An empty file is refused for having no header.
 - sizes.csv must list at least one size. The other files may have just a header.
-- With `--cluster`, the opening count of free cores covers only that cluster.
+- With `--cluster`, the opening count of free cores covers only that cluster. So do a plan's count of
+  pinned guests and its counts of each size, but a bad `pinned` cell is refused in any cluster.
 - CSV output has no opening lines, and holds names in their plain spelling, with nothing escaped for
   a spreadsheet or a terminal.
+- `pinned` is exactly `yes`, `no` or nothing, so `Yes` is refused by `moves`. Pinned guests on a host
+  under maintenance are counted too.
+- A guest uses a resource if its total of it is above 0. So one with no disk may move to a host that is
+  short of its reserve of disk.
+- A plan takes hosts with no stranded cores too, last. A host that has gained may be taken again.
+- A step is never cut short, so a plan may pass `--want`. Without `--want`, a plan never gives 4, and
+  a plan that can't be written gives 3 even if it also falls short.
