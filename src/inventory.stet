@@ -13,10 +13,15 @@ pub data Files { hosts: Text, guests: Text, maintenance: Text, sizes: Text }
 
 pub data Cluster { name: Name, hosts: List<Host> }
 
-// Everything is in the order in which the files first name it.
-pub data Fleet { clusters: List<Cluster>, sizes: List<MachineSize> }
+pub data Guest { row: GuestRow, is_pinned: Bool }
 
-pub fn parse_fleet(files: Files) -> Fleet {
+// Everything is in the order in which the files first name it.
+pub data Fleet { clusters: List<Cluster>, sizes: List<MachineSize>, guests: List<Guest> }
+
+// The reports need only what's used on each host, so they keep no guests and ignore `pinned`.
+pub type Detail = hosts_only | with_guests
+
+pub fn parse_fleet(files: Files, detail: Detail = :hosts_only) -> Fleet {
   // Files that contradict each other never give a fleet.
   claim if succeeds { listed_in(files).is_consistent() }
   claim if succeeds { has_no_slip_in_case(listed_in(files).hosts) }
@@ -27,7 +32,8 @@ pub fn parse_fleet(files: Files) -> Fleet {
     are_listed_sizes(result.sizes, rows_in<SizeRow>(files.sizes))
   }
 
-  Fleet { clusters: into_clusters(read_roster(files)), sizes: parse_sizes(files.sizes) }
+  (roster, guests) = read_roster(files, detail)
+  Fleet { clusters: into_clusters(roster), sizes: parse_sizes(files.sizes), guests }
 }
 
 // `kind` is what was asked for, such as "size".
@@ -124,8 +130,8 @@ spec fn Roster.follows(self, listing: Listing) -> Bool {
     and every guest in listing.guests { @guests.has(guest.guest) }
 }
 
-fn read_roster(files: Files) -> Roster {
-  claim if succeeds { result.follows(listed_in(files)) }
+fn read_roster(files: Files, detail: Detail) -> (Roster, List<Guest>) {
+  claim if succeeds { result.0.follows(listed_in(files)) }
   claim if succeeds { has_no_slip_in_case(listed_in(files).hosts) }
 
   var roster = Roster {}
@@ -147,12 +153,19 @@ fn read_roster(files: Files) -> Roster {
     }
   }
 
-  var guest_rows = open_rows<GuestRow>("guests.csv", files.guests)
+  var guests = List<Guest>(), guest_rows = open_rows<GuestRow>("guests.csv", files.guests)
   while guest_rows.next() is some(row) {
     invariant guest_rows.text == files.guests, guest_rows.is_in_step()
     invariant roster.follows(Listing { hosts: host_rows.done, guests: guest_rows.done })
 
     roster.add_guest(row) catch e { fail guest_rows.locate(e) }
+    if detail == :with_guests {
+      is_pinned = parse_pin(guest_rows.optional_cell("pinned")) catch e {
+        fail guest_rows.locate(e)
+      }
+
+      guests.push(Guest { row, is_pinned })
+    }
   }
 
   var mark_rows = open_rows<MarkRow>("maintenance.csv", files.maintenance)
@@ -168,7 +181,15 @@ fn read_roster(files: Files) -> Roster {
     roster.add_mark(row) catch e { fail mark_rows.locate(e) }
   }
 
-  roster
+  (roster, guests)
+}
+
+fn parse_pin(cell: Str) -> Bool {
+  match cell {
+    "yes" => true
+    "no" | "" => false
+    else => fail BadRow { message: "pinned: must be yes, no or empty" }
+  }
 }
 
 // The names of one kind, such as "host", each of which may be written in only one case.

@@ -18,8 +18,8 @@ fn file_of(header: Str, rows: Str) -> Text {
   if rows.is_empty() { "{header}\n" } else { "{header}\n{rows}\n" }
 }
 
-fn problem_in(input: Files) -> Text {
-  _ = parse_fleet(input) catch e { return "{e.file}:{e.line else 0}: {e.message}" }
+fn problem_in(input: Files, detail: Detail = :hosts_only) -> Text {
+  _ = parse_fleet(input, detail) catch e { return "{e.file}:{e.line else 0}: {e.message}" }
   "accepted"
 }
 
@@ -89,6 +89,31 @@ test "guests that exceed a socket or a disk are refused" {
     == `guests.csv:2: guest "g" uses 33 MiB of memory, but socket 1 of host "a" has only 32 left`
   expect guest_problem("g,a,1,1,1,101")
     == `guests.csv:2: guest "g" uses 101 GiB of disk, but host "a" has only 100 left`
+}
+
+// Has a guest for each cell of the column `pinned`.
+fn with_pins(cells: [Str]) -> Files {
+  rows = List.filled_by(cells.size, at => "{cells[at]},g{at},a,0,1,1,1").join("\n")
+  Files { ..files(), guests: file_of("pinned,guest,host,socket,cores,memory_mib,disk_gib", rows) }
+}
+
+fn pins_in(input: Files) -> List<Bool> {
+  parse_fleet(input, :with_guests).guests.map(guest => guest.is_pinned)
+}
+
+expect pins_in(with_pins(["yes", "no", "", " yes ", " "])) == [true, false, false, true, false]
+expect pins_in(files(guest_rows: "g,a,0,1,1,1")) == [false]
+
+test "any other pin is refused for a plan, and ignored for a report" {
+  input = with_pins(["no", each("true", "Yes", "y", "1", "yes\u{a0}")])
+  expect problem_in(input, :with_guests) == "guests.csv:3: pinned: must be yes, no or empty"
+  expect parse_fleet(input) == parse_fleet(with_pins(["", ""]))
+  expect parse_fleet(input).guests.is_empty()
+}
+
+test "a bad pin is reported in row order" {
+  input = with_pins(["true", "no", "\""])
+  expect problem_in(input, :with_guests) == "guests.csv:2: pinned: must be yes, no or empty"
 }
 
 test "a host may have several marks, and a mark needs no reason" {

@@ -71,6 +71,9 @@ pub fn Rows.next<T: csv.Csv + Owned>(edit self) -> T? {
   none
 }
 
+// Returns the latest row's cell in a column that the file needn't have, or "" if it doesn't.
+pub fn Rows.optional_cell<T>(self, column: Str) -> Text { (@reader.get(column) else "").trim() }
+
 // Says where the latest row is.
 pub fn Rows.locate<T>(self, bad: BadRow) -> BadInput {
   BadInput { file: @file, line: @reader.line, message: bad.message }
