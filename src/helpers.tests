@@ -1,4 +1,5 @@
 import ./hosts { Amount, Host, Percent, Pool, Socket }
+import ./inventory { Files, Fleet }
 import ./sizes { MachineSize, Positive }
 import ./spread { Span }
 
@@ -19,6 +20,19 @@ pub fn size_of(
   sockets: Span = 1,
 ) -> MachineSize {
   MachineSize { name: "size", cores, memory, disk, sockets }
+}
+
+// Returns a fleet with its guests, whose rows end in a cell for `pinned`. Its one size has 8 cores,
+// 8 MiB of memory and 1 GiB of disk.
+pub fn fleet_of(host_rows: [Str], guest_rows: [Str], marked: [Str] = []) -> Fleet {
+  files = Files {
+    hosts: "host,cluster,cores,memory_mib,disk_gib,reserve_percent\n{host_rows.join("\n")}\n",
+    guests: "guest,host,socket,cores,memory_mib,disk_gib,pinned\n{guest_rows.join("\n")}\n",
+    maintenance: "host,reason\n" + marked.map(host => "{host},\n").join(""),
+    sizes: "size,sockets,cores,memory_mib,disk_gib\nbig,1,8,8,1\n",
+  }
+
+  inventory.parse_fleet(files, :with_guests) catch e { panic("a test's fleet is valid") }
 }
 
 pub type Few = Int where 0 <= it <= 9

@@ -30,6 +30,12 @@ pub fn Pool.occupy(edit self, wanted: Amount, resource: Resource) {
   @used += wanted
 }
 
+pub fn Pool.release(edit self, amount: Amount) {
+  require amount <= @used
+
+  @used -= amount
+}
+
 // A processor socket and the memory that is attached to it.
 pub data Socket { cores: Pool, memory: Pool }
 
@@ -62,9 +68,8 @@ pub fn Host.supply(self, resource: Resource) -> Supply {
 // What is free beyond the reserve. It's zero if guests already reach into the reserve.
 pub fn Supply.available(self) -> Int { max(@free - @reserve, 0) }
 
+pub fn Supply.is_short(self) -> Bool { @free < @reserve }
+
 pub fn Host.is_short_of_reserve(self) -> Bool {
-  Resource.all.any(resource => {
-    supply = @supply(resource)
-    supply.free < supply.reserve
-  })
+  Resource.all.any(resource => @supply(resource).is_short())
 }

@@ -1,7 +1,7 @@
 // Turns the four input files into a fleet, and refuses any that contradict each other.
 import csv
 import unicode
-import ./hosts { Amount, Host, Overcommitted, Percent, Pool, Socket }
+import ./hosts { Amount, Host, Overcommitted, Percent, Pool, Resource, Socket }
 import ./listing { Listing, are_listed_sizes, has_no_slip_in_case, is_within, listed_in, share }
 import ./names { Name }
 import ./rows { BadInput, BadRow, open_rows, rows_in }
@@ -109,13 +109,21 @@ pub data GuestRow {
 
 pub GuestRow is csv.Csv
 
+pub fn GuestRow.total(self, resource: Resource) -> Int {
+  match resource {
+    :cores => @cores.amounts.sum()
+    :memory => @memory_mib.amounts.sum()
+    :disk => @disk_gib
+  }
+}
+
 pub data MarkRow { host: Name, reason: Text }
 
 pub MarkRow is csv.Csv
 
 // The hosts by name, while the files are being read.
 type Roster { hosts: Map<Name, Member> = Map(), guests: Set<Name> = Set() }
-data Member { cluster: Name, host: Host }
+pub data Member { cluster: Name, host: Host }
 
 // There is a member for each host's row, in order, and it's as the listing describes it.
 spec fn Roster.follows(self, listing: Listing) -> Bool {
@@ -257,7 +265,7 @@ fn Roster.add_guest(edit self, row: GuestRow) {
   charge(edit member.host, row)
 }
 
-fn charge(edit host: Host, row: GuestRow) {
+pub fn charge(edit host: Host, row: GuestRow) {
   claim if succeeds {
     is_within(row, host.sockets.size)
       and is_charged(host, old host, row, row.socket.amounts.size)
