@@ -9,6 +9,10 @@ import ./sizes { MachineSize }
 // `guest` is a position in the plan's guests, and `socket` is its new cell for guests.csv.
 pub data Proposal { guest: Int, to: Name, socket: PerSocket }
 
+pub fn Proposal.applied_to(self, guest: GuestRow) -> GuestRow {
+  GuestRow { ..guest, host: @to, socket: @socket }
+}
+
 // `guest` is as it was before the move, and `machines` is the count after it.
 pub data Move {
   step: Int,
@@ -76,7 +80,7 @@ fn Plan.add_move(edit self, step: Int, source: Name, proposal: Proposal) {
     fail BrokenRule.maintenance
   }
 
-  moved = GuestRow { ..guest, host: proposal.to, socket: proposal.socket }
+  moved = proposal.applied_to(guest)
   lighter = without_guest(giver.host, guest)
   fuller = with_guest(taker.host, moved)
   if not keeps_reserve(fuller, moved) { fail BrokenRule.takes_reserve }

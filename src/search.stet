@@ -1,0 +1,117 @@
+// Looks for the moves that make room for a size, a step at a time.
+import ./hosts { Host }
+import ./inventory { Cluster, Fleet, Guest, GuestRow }
+import ./names { Name }
+import ./plan { Plan, Proposal, machines_on, with_guest, without_guest }
+import ./sizes { MachineSize }
+import ./vacancy { Vacancy }
+
+// Goes on until there are `want` machines, if that's given, or until every host is set aside.
+pub fn find_plan(fleet: Fleet, size: MachineSize, want: Int?) -> Plan {
+  var found = Plan(fleet, size), turns = Heap<Turn>()
+  movable = movable_guests(fleet.guests)
+  var searches = fleet.clusters.map(cluster => Search(cluster, movable, size))
+
+  // A step changes only its own cluster, so the other clusters' turns stay as they are.
+  for at, search in searches {
+    if search.next_turn(at) is some(turn) { turns.push(turn, goes_before) }
+  }
+
+  while turns.pop(goes_before) is some(turn) {
+    if want is some(enough) and found.machines >= enough { break }
+    edit search = searches[turn.cluster]
+    search.step(turn.host, edit found) catch broken { panic("a step broke a rule: {broken.name}") }
+    if search.next_turn(turn.cluster) is some(next) { turns.push(next, goes_before) }
+  }
+
+  found
+}
+
+// The positions of each host's guests that aren't pinned, in the order in which they are tried.
+fn movable_guests(guests: [Guest]) -> Map<Name, List<Int>> {
+  var by_host = Map<Name, List<Int>>()
+  for at, guest in guests {
+    if not guest.is_pinned { by_host.get_or_insert(guest.row.host, []).push(at) }
+  }
+
+  for _, edit positions in by_host {
+    positions.sort_by(at => (-guests[at].row.total(:cores), -guests[at].row.total(:memory)))
+  }
+
+  by_host
+}
+
+// The host that is next in one cluster.
+data Turn { stranded_cores: Int, cluster: Int, host: Int }
+
+fn goes_before(a: Turn, b: Turn) -> Bool {
+  (-a.stranded_cores, a.cluster) < (-b.stranded_cores, b.cluster)
+}
+
+// One cluster's search. Each list has an item for each host in service.
+type Search { vacancies: List<Vacancy>, movable: List<List<Int>>, is_set_aside: List<Bool> }
+
+fn Search.new(cluster: Cluster, movable: Map<Name, List<Int>>, size: MachineSize) -> Search {
+  in_service = cluster.hosts.filter(host => host.is_in_service())
+  Search {
+    vacancies: in_service.map(host => Vacancy(host, size)),
+    movable: in_service.map(host => movable.get(host.name) else []),
+    is_set_aside: List.filled(in_service.size, false),
+  }
+}
+
+fn Search.next_turn(self, cluster: Int) -> Turn? {
+  var best: Turn? = none
+  for host, each in @vacancies {
+    if @is_set_aside[host] { continue }
+    if best is some(rival) and rival.stranded_cores >= each.stranded_cores { continue }
+    best = Turn { stranded_cores: each.stranded_cores, cluster, host }
+  }
+
+  best
+}
+
+// Adds a step that makes the source sell more, or else sets it aside.
+fn Search.step(edit self, source: Int, edit found: Plan) {
+  size = found.size
+  var host = copy @vacancies[source].host, tried = List<Proposal>(), touched: List<Int> = [source]
+  before = machines_on(host, size)
+  for position in @movable[source] {
+    guest = found.guests[position].row
+    destination = vacancy.choose(@vacancies, source, guest, size) else continue
+    edit taker = @vacancies[destination.host]
+    proposal = Proposal { guest: position, to: taker.host.name, socket: destination.socket }
+    taker = Vacancy(with_guest(taker.host, proposal.applied_to(guest)), size)
+    host = without_guest(host, guest)
+    tried.push(proposal)
+    touched.push(destination.host)
+    if machines_on(host, size) > before { break }
+  }
+
+  if machines_on(host, size) > before {
+    kept = needed(tried, host, before, found)
+    found.add_step(host.name, kept)
+    @movable[source].retain(position => not kept.any(move => move.guest == position))
+  } else {
+    @is_set_aside[source] = true
+  }
+
+  // This undoes each move that didn't join the plan.
+  for at in touched {
+    @vacancies[at] = Vacancy(found.hosts[@vacancies[at].host.name].host, size)
+  }
+}
+
+// From the last move to the first, drops each without which the host still sells more than
+// `before`.
+fn needed(take moves: List<Proposal>, take host: Host, before: Int, found: Plan) -> List<Proposal> {
+  for at in reverse 0..moves.size {
+    undone = with_guest(host, found.guests[moves[at].guest].row)
+    if machines_on(undone, found.size) > before {
+      host = undone
+      moves.remove(at)
+    }
+  }
+
+  moves
+}
