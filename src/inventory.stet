@@ -44,13 +44,17 @@ pub fn UnknownName.describe(self) -> Text {
   "there's no {@kind} \"{@name}\" (the choices are: {choices})"
 }
 
+pub fn Fleet.size_named(self, name: Name) -> MachineSize {
+  @sizes.first_where(size => size.name == name)
+    else fail UnknownName { kind: "size", name, choices: @sizes.map(size => size.name) }
+}
+
 pub fn Fleet.keep_only_size(edit self, name: Name) {
   claim succeeds == (old @sizes).any(size => size.name == name)
   claim if succeeds { @sizes == (old @sizes).filter(size => size.name == name) }
   claim @clusters == old @clusters
 
-  choices = @sizes.map(size => size.name)
-  if not choices.has(name) { fail UnknownName { kind: "size", name, choices } }
+  _ = @size_named(name)
   @sizes.retain(size => size.name == name)
 }
 

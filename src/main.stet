@@ -1,4 +1,4 @@
-// The command: reads a fleet's folder, and prints one report about it.
+// The command: reads a fleet's folder, and prints one report or plan about it.
 import cli
 import io
 import system
@@ -6,6 +6,8 @@ import ./inventory { Files, Fleet, UnknownName }
 import ./names { Name }
 import ./report { View }
 import ./rows { BadInput }
+import ./search
+import ./sizes { Positive }
 
 // Reports how much of a fleet's free capacity can be sold, and why the rest is stranded.
 // FOLDER holds hosts.csv, guests.csv, maintenance.csv and sizes.csv.
@@ -15,9 +17,10 @@ data Options {
 }
 
 type Command =
-  | sizes(folder: cli.File)                     // compare the sizes on sale, over the whole fleet
+  | sizes(folder: cli.File)  // compare the sizes on sale, over the whole fleet
   | clusters(folder: cli.File, ClusterOptions)  // rank the clusters by sellable room, for each size
-  | hosts(folder: cli.File, HostOptions)        // show what fits on each host, for each size
+  | hosts(folder: cli.File, HostOptions)  // show what fits on each host, for each size
+  | moves(folder: cli.File, MoveOptions)  // plan the moves of guests that make room for a size
 
 data ClusterOptions {
   size: Name?,  // show only this size
@@ -28,21 +31,43 @@ data HostOptions {
   cluster: Name?,  // show only this cluster's hosts
 }
 
+data MoveOptions {
+  size: Name,       // make room for this size
+  want: Positive?,  // stop when N machines fit, or exit with 4 if they never do
+  cluster: Name?,   // plan only for this cluster
+}
+
 Options is cli.Cli { command as "COMMAND" }
 ClusterOptions is cli.Cli { size as "--size NAME" }
 HostOptions is cli.Cli { size as "--size NAME", cluster as "--cluster NAME" }
 
-fn read_fleet(folder: Path, size: Name? = none, cluster: Name? = none) -> Fleet {
-  var fleet = inventory.parse_fleet(Files {
+MoveOptions is cli.Cli {
+  size as "--size NAME", want as "--want N", cluster as "--cluster NAME"
+}
+
+fn read_files(folder: Path) -> Files {
+  Files {
     hosts: io.read_text("{folder}/hosts.csv"),
     guests: io.read_text("{folder}/guests.csv"),
     maintenance: io.read_text("{folder}/maintenance.csv"),
     sizes: io.read_text("{folder}/sizes.csv"),
-  })
+  }
+}
 
+fn read_fleet(folder: Path, size: Name? = none, cluster: Name? = none) -> Fleet {
+  var fleet = inventory.parse_fleet(read_files(folder))
   if size is some(name) { fleet.keep_only_size(name) }
   if cluster is some(name) { fleet.keep_only_cluster(name) }
   fleet
+}
+
+// The fleet keeps every size, since room for one can cost another.
+fn prepare_plan(folder: Path, options: MoveOptions) -> (Fleet, View) {
+  var fleet = inventory.parse_fleet(read_files(folder), :with_guests)
+  size = fleet.size_named(options.size)
+  if options.cluster is some(name) { fleet.keep_only_cluster(name) }
+  plan = search.find_plan(fleet, size, options.want)
+  (fleet, :moves(plan))
 }
 
 // Returns the part of the fleet that the command asks about, and the view of it.
@@ -51,6 +76,7 @@ fn prepare(command: Command) -> (Fleet, View) {
     :sizes(folder) => (read_fleet(folder.path()), :sizes)
     :clusters(folder, only) => (read_fleet(folder.path(), only.size), :each_size(:clusters))
     :hosts(folder, only) => (read_fleet(folder.path(), only.size, only.cluster), :each_size(:hosts))
+    :moves(folder, options) => prepare_plan(folder.path(), options)
   }
 }
 
@@ -76,6 +102,14 @@ fn main() -> u8 {
     }
   }) catch e {
     return report_error(3, "the output is incomplete: {e}")
+  }
+
+  if options.command is :moves(_, asked)
+      and asked.want is some(want)
+      and view is :moves(plan)
+      and plan.machines < want {
+    noun = if plan.machines == 1 { "machine" } else { "machines" }
+    return report_error(4, "the plan reaches only {plan.machines} {noun}, of the {want} wanted")
   }
 
   0

@@ -7,6 +7,8 @@ const demo_hosts: Str = embed "../demo/hosts.csv"
 const demo_guests: Str = embed "../demo/guests.csv"
 const demo_maintenance: Str = embed "../demo/maintenance.csv"
 const demo_sizes: Str = embed "../demo/sizes.csv"
+const crowded_hosts: Str = embed "../demo/crowded/hosts.csv"
+const crowded_guests: Str = embed "../demo/crowded/guests.csv"
 
 fn with_demo(scene: fn()) {
   scenarios.run(
@@ -136,7 +138,13 @@ test "names can't send control codes to the terminal" with scenarios {
   with_demo(() => {
     write_file("demo/sizes.csv", "{demo_sizes}a\u{1b}[2J,1,1,1,1\n")
     write_file("demo/hosts.csv", "{demo_hosts}h\u{1b}[2J,c\u{1b}[2J,1,1,1,0\n")
-    for command in ["sizes demo", "clusters demo", "hosts demo", "hosts demo --size x"] {
+    for command in [
+      "sizes demo",
+      "clusters demo",
+      "hosts demo",
+      "hosts demo --size x",
+      "moves demo --size x",
+    ] {
       outcome = run_command(command)
       shown = outcome.stdout + outcome.stderr
       expect shown.contains("[2J") and not shown.contains("\u{1b}")
@@ -262,6 +270,7 @@ fn expect_always_refused(message: Str) {
     "clusters demo --size unknown",
     "hosts demo",
     "hosts demo --size large --cluster north",
+    "moves demo --size large",
   ] {
     expect run_command(command) == refused(1, message)
     expect run_command("{command} --csv") == refused(1, message)
@@ -448,5 +457,154 @@ test "every report agrees with a plain model" with scenarios {
     // The fleets really do include bad ones, and each reason.
     expect refusals["hosts.csv"] >= 10 and refusals["guests.csv"] >= 10
     expect reasons.all(fleets => fleets >= 10)
+  })
+}
+
+const move_header = "step,guest,cores,memory_mib,cluster,from,to,socket,machines"
+
+// Replaces the demo fleet. Each guest's row ends in a cell for `pinned`.
+fn write_fleet(hosts: [Str], guests: [Str], marks: Str = "") {
+  write_file("demo/hosts.csv", "{demo_hosts.lines()[0]}\n{hosts.join("\n")}\n")
+  write_file("demo/guests.csv", "{demo_guests.lines()[0]},pinned\n{guests.join("\n")}\n")
+  write_file("demo/maintenance.csv", "host,reason\n{marks}")
+  sizes = "small,1,2,8192,20\nbig,1,8,32768,100\nwide,2,16,65536,100\n"
+  write_file("demo/sizes.csv", "{demo_sizes.lines()[0]}\n{sizes}")
+}
+
+fn planned(rows: [Str]) -> CommandResult {
+  CommandResult { stdout: "{move_header}\n" + rows.map(row => "{row}\n").join("") }
+}
+
+test "a plan shows its moves, and what it does to every size" with scenarios {
+  with_demo(() => {
+    write_file("demo/hosts.csv", crowded_hosts)
+    write_file("demo/guests.csv", crowded_guests)
+    write_file("demo/maintenance.csv", "host,reason\n")
+    expect run_command("moves demo --size huge") == printed("""
+      The plan has 2 moves. 1 guest is pinned.
+
+      huge: 64 cores and 262144 MiB on 2 sockets, with 800 GiB of disk
+      step  guest    cores  memory_mib  cluster  from  to  socket  machines
+      1     db-1        24       98304  west     w2    w3  0+1            0
+      1     cache-1     14       57344  west     w2    w1  0              1
+
+      Machines for sale. Sizes are alternatives for the same cores, so don't add them.
+      size   before  after
+      small      69     69
+      large       7      6
+      huge        0      1
+      """)
+  })
+}
+
+test "a guest that needn't move stays where it is" with scenarios {
+  with_demo(() => {
+    write_fleet(
+      ["a,east,8+8,32768+32768,1000,0", "b,east,8+8,32768+32768,1000,0"],
+      ["a1,a,0,2,8192,20,", "a2,a,1,6,24576,20,", "b1,b,0,4,16384,20,", "b2,b,1,5,20480,20,"],
+    )
+    expect run_command("moves demo --size big --csv") == planned(["1,a1,2,8192,east,a,b,1,1"])
+
+    write_fleet(
+      ["a,east,8+8,32768+32768,1000,0", "b,east,8,32768,1000,0", "c,east,8,32768,1000,0"],
+      [
+        "y,a,0,2,8192,20,", "x,a,0,3,12288,20,", "p,a,1,4,16384,20,", "q,a,1,1,4096,20,",
+        "r,a,1,1,4096,20,", "b1,b,0,4,16384,20,", "c1,c,0,3,12288,20,",
+      ],
+    )
+    expect run_command("moves demo --size big --csv")
+      == planned(["1,x,3,12288,east,a,c,0,0", "1,y,2,8192,east,a,c,0,1"])
+  })
+}
+
+test "a guest passes over every host that can't take it" with scenarios {
+  with_demo(() => {
+    hosts = [
+      "a,east,8,32768,1000,0",
+      "marked,east,2,32768,1000,0",
+      "far,west,2,32768,1000,0",
+      "kept,east,3,32768,1000,34",
+      "split,east,3+1,4096+32768,1000,0",
+      "nodisk,east,4,32768,19,0",
+      "sells,east,9,65536,1000,0",
+      "ok,east,5+5,32768+32768,1000,0",
+    ]
+
+    write_fleet(hosts, ["g,a,0,2,8192,20,"], marks: "marked,fan\n")
+    expect run_command("moves demo --size big --csv") == planned(["1,g,2,8192,east,a,ok,0,2"])
+  })
+}
+
+test "a guest's new cell has a socket for each part" with scenarios {
+  with_demo(() => {
+    write_fleet(
+      ["a,east,12+12,49152+49152,1000,0", "b,east,7+3+6,32768+32768+32768,1000,0"],
+      [
+        "gpu,a,0,4,16384,50,yes", "twice,a,1+1,2+3,8192+12288,50,no",
+        "span,a,1+0,5+1,20480+4096,50,",
+      ],
+    )
+    expect run_command("moves demo --size wide --csv")
+      == planned(["1,span,6,24576,east,a,b,2+1,0", "1,twice,5,20480,east,a,b,0+0,1"])
+  })
+}
+
+test "a plan stops at what's wanted, or says how far it got" with scenarios {
+  with_demo(() => {
+    hosts = ["e1,east", "e2,east", "e3,east", "e4,east", "w1,west", "w2,west", "w3,west"].map(
+      host => "{host},8,32768,1000,0"
+    )
+    write_fleet(hosts.map(row => row[..]), [
+      "a,e1,0,1,4096,20,yes", "b,e1,0,1,4096,20,", "c,e2,0,3,12288,20,", "d,e3,0,5,20480,20,",
+      "u,w1,0,2,8192,20,", "v,w2,0,2,8192,20,",
+    ])
+    expect run_command("moves demo --size big --want 4 --csv")
+      == planned(["1,u,2,8192,west,w1,w2,0,3", "2,c,3,12288,east,e2,e3,0,4"])
+    expect run_command("moves demo --size big --want 2 --csv") == planned([])
+    expect run_command("moves demo --size big --cluster east --want 3 --csv") == CommandResult {
+      ..refused(4, "the plan reaches only 2 machines, of the 3 wanted"),
+      stdout: planned(["1,c,3,12288,east,e2,e3,0,2"]).stdout,
+    }
+
+    west = run_command("moves demo --size big --cluster west --want 4294967295")
+    expect west.exit_code == 4
+    expect west.stdout.starts_with("The plan has 1 move. 0 guests are pinned.\n")
+    expect west.stdout.contains("small      10     10\n")
+  })
+}
+
+test "a plan needs a size, and a count and a cluster that make sense" with scenarios {
+  with_demo(() => {
+    bad_counts = ["0", "-1", "4294967296", "1.5", "many"].map(n => "--size huge --want {n}")
+    for options in bad_counts + ["", "--want 1", "--size Huge", "--size huge --cluster south"] {
+      outcome = run_command("moves demo {options}")
+      expect (outcome.exit_code, outcome.stdout) == (2, "")
+    }
+  })
+}
+
+test "an unclear pin stops a plan, in any cluster, but not a report" with scenarios {
+  with_demo(() => {
+    write_fleet(
+      ["a,east,8,32768,1000,0", "b,west,8,32768,1000,0"],
+      ["g,a,0,2,8192,20,no", "gpu,b,0,2,8192,20,true"],
+    )
+    for options in ["--csv", "--cluster east"] {
+      expect run_command("moves demo --size big {options}")
+        == refused(1, "guests.csv:3: pinned: must be yes, no or empty")
+    }
+
+    for command in ["sizes", "clusters", "hosts"] {
+      expect run_command("{command} demo").exit_code == 0
+    }
+  })
+}
+
+test "a plan quotes names in CSV, and sends no control codes in a table" with scenarios {
+  with_demo(() => {
+    write_fleet(["a,east,8,32768,1000,0", "b,east,2,32768,1000,0"], ["\"g,\u{1b}\",a,0,2,1,1,"])
+    expect run_command("moves demo --size big --csv")
+      == planned(["1,\"g,\u{1b}\",2,1,east,a,b,0,1"])
+    expect run_command("moves demo --size big").stdout.contains("g,\u{fffd}")
   })
 }

@@ -64,7 +64,9 @@ pub fn Plan.add_step(edit self, source: Name, proposals: [Proposal]) {
   host = @hosts[source].host
   if machines_on(host, @size) <= before { fail BrokenRule.no_gain }
   for move in @moves[first..] {
-    if machines_on(with_guest(host, move.guest), @size) > before { fail BrokenRule.needless_move }
+    if machines_on(with_guest(copy host, move.guest), @size) > before {
+      fail BrokenRule.needless_move
+    }
   }
 }
 

@@ -5,26 +5,33 @@ import printf
 import unicode { Align }
 import ./hosts { Host }
 import ./inventory { Cluster, Fleet }
+import ./plan { Plan }
 import ./ranking
 import ./room { Room }
 import ./sizes { MachineSize }
 
-pub type View = sizes | each_size(Level)
+pub type View = sizes | each_size(Level) | moves(Plan)
 pub type Level = clusters | hosts
 
 // Passes the report to `add` a table at a time, so that only one is in memory.
 pub fn write_tables(fleet: Fleet, view: View, add: fn([u8]) fails io.Error) {
-  add(headline(fleet))
+  add(if view is :moves(plan) { plan_headline(plan) } else { headline(fleet) })
   match view {
     :sizes => add("\n" + aligned(size_header(), size_lines(fleet)))
     :each_size(level) => for size in fleet.sizes {
       add("\n{title(size)}\n")
       add(aligned(level.header(), level.lines(fleet.clusters, size)))
     }
+    :moves(plan) => {
+      add("\n{title(plan.size)}\n")
+      add(aligned(move_header, move_lines(plan)))
+      add("\nMachines for sale. Sizes are alternatives for the same cores, so don't add them.\n")
+      add(aligned(["size", "before", "after"], change_lines(fleet, plan)))
+    }
   }
 }
 
-// Writes the same rows as one CSV table, in which each row begins with its size.
+// Writes the same rows as one CSV table, in which a report's rows begin with their size.
 pub fn write_csv(fleet: Fleet, view: View, add: fn([u8]) fails io.Error) {
   var out = csv.Writer.for_programs(',', line_ending: :lf)
   match view {
@@ -38,6 +45,10 @@ pub fn write_csv(fleet: Fleet, view: View, add: fn([u8]) fails io.Error) {
         for line in level.lines(fleet.clusters, size) { out.write_row([Text(size.name)] + line) }
         add(out.take_text())
       }
+    }
+    :moves(plan) => {
+      out.write_row(move_header)
+      for line in move_lines(plan) { out.write_row(line) }
     }
   }
 
@@ -80,6 +91,35 @@ fn host_lines(clusters: [Cluster], size: MachineSize) -> List<List<Text>> {
   }))
 }
 
+const move_header: List<Text> = [
+  "step", "guest", "cores", "memory_mib", "cluster", "from", "to", "socket", "machines",
+]
+
+fn move_lines(plan: Plan) -> List<List<Text>> {
+  plan.moves.map(move => [
+    "{move.step}",
+    Text(move.guest.guest),
+    "{move.guest.total(:cores)}",
+    "{move.guest.total(:memory)}",
+    Text(move.cluster),
+    Text(move.guest.host),
+    Text(move.to),
+    "{move.socket}",
+    "{move.machines}",
+  ])
+}
+
+// Each size's count before the plan and after it.
+fn change_lines(fleet: Fleet, plan: Plan) -> List<List<Text>> {
+  before = fleet.clusters.flat_map(cluster => cluster.hosts)
+  after = plan.hosts.map((_, member) => member.host)
+  fleet.sizes.map(size => [
+    Text(size.name),
+    "{room.on_hosts(before, size).machines}",
+    "{room.on_hosts(after, size).machines}",
+  ])
+}
+
 fn note(host: Host) -> Text {
   if host.is_in_service() {
     return if host.is_short_of_reserve() { "reserve is short" } else { "" }
@@ -110,9 +150,11 @@ fn counts(room: Room) -> List<Text> {
   ].map(count => "{count}")
 }
 
+const number_columns: List<Text> = count_columns + ["cores", "memory_mib", "before", "after"]
+
 fn aligned(header: List<Text>, take lines: List<List<Text>>) -> Text {
   lines.insert(0, header)
-  unicode.format_table(lines, header.map(name => if count_columns.has(name) {
+  unicode.format_table(lines, header.map(name => if number_columns.has(name) {
     Align.right
   } else {
     Align.left
@@ -124,6 +166,12 @@ fn title(size: MachineSize) -> Text {
   cores = size.cores.with_noun("core", "cores")
   sockets = size.sockets.with_noun("socket", "sockets")
   "{name}: {cores} and {size.memory} MiB on {sockets}, with {size.disk} GiB of disk"
+}
+
+fn plan_headline(plan: Plan) -> Text {
+  pinned = plan.guests.count(guest => guest.is_pinned and plan.hosts.has(guest.row.host))
+  moves = plan.moves.size.with_noun("move", "moves")
+  "The plan has {moves}. {pinned.with_noun("guest is", "guests are")} pinned.\n"
 }
 
 // What a dashboard would show, and how to read the tables.

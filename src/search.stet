@@ -81,7 +81,7 @@ fn Search.step(edit self, source: Int, edit found: Plan) {
     destination = vacancy.choose(@vacancies, source, guest, size) else continue
     edit taker = @vacancies[destination.host]
     proposal = Proposal { guest: position, to: taker.host.name, socket: destination.socket }
-    taker = Vacancy(with_guest(taker.host, proposal.applied_to(guest)), size)
+    taker = Vacancy(with_guest(copy taker.host, proposal.applied_to(guest)), size)
     host = without_guest(host, guest)
     tried.push(proposal)
     touched.push(destination.host)

@@ -102,7 +102,7 @@ fn tightest_socket(sockets: [Socket], group: Group, used: [Amount]) -> Amount? {
   for at, socket in sockets {
     if socket.cores.free() < group.cores or socket.memory.free() < group.memory { continue }
     if best is some(rival) and sockets[rival].cores.free() <= socket.cores.free() { continue }
-    if not used.has(at) { best = at }
+    if not used.has(Amount(at)) { best = at }
   }
 
   best

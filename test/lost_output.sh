@@ -13,7 +13,8 @@ printf 'guest,host,socket,cores,memory_mib,disk_gib\n' > fleet/guests.csv
 printf 'host,reason\n' > fleet/maintenance.csv
 printf 'size,sockets,cores,memory_mib,disk_gib\ns,1,1,1,1\n' > fleet/sizes.csv
 
-for command in sizes clusters hosts "sizes --csv" "clusters --csv" "hosts --csv"; do
+for command in sizes clusters hosts "sizes --csv" "clusters --csv" "hosts --csv" \
+  "moves --size s" "moves --size s --csv" "moves --size s --want 9"; do
   "$PROGRAM" $command fleet > /dev/full 2> errors
   code=$?
   if [ $code -ne 3 ] || ! grep -q '^stranded: the output is incomplete' errors; then
