@@ -424,8 +424,12 @@ fn expect_report(fleet: Model, command: Str, lines: [Text]) {
   expect rows == lines[1..].map(line => "{line.replace(",", " ").trim()}")
 }
 
-fn expect_as_modeled(fleet: Model) {
+fn write_model(fleet: Model) {
   for (name, text) in fleet.files() { write_file("demo/{name}", text) }
+}
+
+fn expect_as_modeled(fleet: Model) {
+  write_model(fleet)
   if fleet.bad_file() is some(file) {
     outcome = run_command("hosts demo")
     expect (outcome.exit_code, outcome.stdout) == (1, "")
@@ -606,5 +610,45 @@ test "a plan quotes names in CSV, and sends no control codes in a table" with sc
     expect run_command("moves demo --size big --csv")
       == planned(["1,\"g,\u{1b}\",2,1,east,a,b,0,1"])
     expect run_command("moves demo --size big").stdout.contains("g,\u{fffd}")
+  })
+}
+
+// Checks a plan's CSV, its tables and its exit code, and returns its rows.
+fn expect_plan_as_modeled(fleet: Model, want: Int?, cluster: Text?) -> List<Text> {
+  expected = fleet.plan(want, cluster)
+  var command = "moves demo --size b"
+  if want is some(count) { command.add(" --want {count}") }
+  if cluster is some(name) { command.add(" --cluster {name}") }
+  exit_code: u8 = if want is some(count) and expected.machines < count { 4 } else { 0 }
+
+  as_csv = run_command("{command} --csv")
+  expect as_csv.exit_code == exit_code
+  expect as_csv.stdout == planned(expected.rows.map(row => row[..])).stdout
+  expect as_csv.stderr.contains("only {expected.machines} machine") == (exit_code == 4)
+
+  as_tables = run_command(command)
+  lines = as_tables.stdout.lines().map(line => line.words().list().join(","))
+  expect as_tables.exit_code == exit_code
+  expect lines[0].starts_with("The,plan,has,{expected.rows.size},move")
+  expect lines[0].contains(".,{expected.pinned},guest")
+  expect lines[4..lines.size - 5] == expected.rows
+  expect lines.last_items(2) == expected.changes
+  expected.rows
+}
+
+test "every plan agrees with a plain model" with scenarios {
+  with_demo(() => {
+    var rng = random.new(1), rows = List<Text>()
+    for _ in 0..400 {
+      fleet = model.draw_crowded(edit rng)
+      want: Int? = if rng.chance(0.3) { 1 + rng.below(8) } else { none }
+      cluster: Text? = if rng.chance(0.2) { fleet.last_cluster() } else { none }
+      write_model(fleet)
+      rows += expect_plan_as_modeled(fleet, want, cluster)
+    }
+
+    // The plans really do have later steps, and guests in several parts.
+    expect rows.count(row => row.starts_with("3,")) >= 20
+    expect rows.count(row => row.has('+')) >= 20
   })
 }

@@ -1,5 +1,5 @@
-// A slow, plain version of the whole program, written from README.md and NOTES.md. It shares no
-// code with the real one, and has to stay that way.
+// A slow, plain version of the whole program, written from README.md, NOTES.md and the tickets.
+// It shares no code with the real one, and has to stay that way.
 import random { Rng }
 
 // A host's numbers are its totals, and a guest's and a size's are what they use.
@@ -12,7 +12,15 @@ data Host {
   percent: Int,
 }
 
-data Guest { host: Text, sockets: List<Int>, cores: List<Int>, memory: List<Int>, disk: Int }
+data Guest {
+  host: Text,
+  sockets: List<Int>,
+  cores: List<Int>,
+  memory: List<Int>,
+  disk: Int,
+  pin: Text = "",
+}
+
 data Shape { name: Text, sockets: Int, cores: Int, memory: Int, disk: Int }
 pub type Model { hosts: List<Host>, guests: List<Guest>, marked: List<Text>, sizes: List<Shape> }
 
@@ -69,10 +77,10 @@ pub fn Model.files(self) -> List<(Text, Text)> {
     )
   }
 
-  var guests = "guest,host,socket,cores,memory_mib,disk_gib\n"
+  var guests = "guest,host,socket,cores,memory_mib,disk_gib,pinned\n"
   for at, g in @guests {
     parts = [g.sockets, g.cores, g.memory].map(numbers => joined(numbers, "+")).join(",")
-    guests.add("g{at},{g.host},{parts},{g.disk}\n")
+    guests.add("g{at},{g.host},{parts},{g.disk},{g.pin}\n")
   }
 
   var sizes = "size,sockets,cores,memory_mib,disk_gib\n"
@@ -250,3 +258,176 @@ pub fn Model.opening(self) -> Text {
   if short == 0 { return first }
   "{first}Guests already use part of the reserve on {short.with_noun("host", "hosts")}.\n"
 }
+
+// Draws a valid fleet that has many guests to move. Its first size, "b", is the one to plan for.
+pub fn draw_crowded(edit rng: Rng) -> Model {
+  hosts = List.filled_by(3 + rng.below(5), number => {
+    sockets = 1 + rng.below(3)
+    Host {
+      name: "h{9 - number}",
+      cluster: ["west", "west", "east"][rng.below(3)],
+      cores: List.filled_by(sockets, _ => 4 + rng.below(5)),
+      memory: List.filled_by(sockets, _ => 4 + rng.below(7)),
+      disk: 4 + rng.below(9),
+      percent: [0, 0, 0, 10, 25][rng.below(5)],
+    }
+  })
+
+  sizes = ["b", "a"].map(name => {
+    sockets = 1 + rng.below(2)
+    Shape {
+      name,
+      sockets,
+      cores: sockets * (2 + rng.below(5)),
+      memory: sockets * (1 + rng.below(5)),
+      disk: rng.below(4),
+    }
+  })
+
+  marked = hosts.filter(_ => rng.chance(0.1)).map(host => host.name)
+  var fleet = Model { hosts, guests: [], marked, sizes }
+  for _ in 0..hosts.size * (2 + rng.below(4)) {
+    host = hosts[rng.below(hosts.size)]
+    parts = [1, 1, 1, 2, 3][rng.below(5)]
+    fleet.guests.push(Guest {
+      host: host.name,
+      sockets: List.filled_by(parts, _ => rng.below(host.cores.size)),
+      cores: List.filled_by(parts, _ => [0, 1, 1, 1, 2, 3][rng.below(6)]),
+      memory: List.filled_by(parts, _ => rng.below(3)),
+      disk: rng.below(3),
+      pin: ["", "", "", "", "no", "no", "yes"][rng.below(7)],
+    })
+
+    if not fleet.has_valid_guests() { _ = fleet.guests.pop() }
+  }
+
+  fleet
+}
+
+// `guest` is a position in guests.csv.
+pub data Move { guest: Int, to: Text, sockets: List<Int> }
+
+pub fn Model.after(self, moves: [Move]) -> Model {
+  var fleet = copy self
+  for move in moves {
+    fleet.guests[move.guest].host = move.to
+    fleet.guests[move.guest].sockets = move.sockets
+  }
+
+  fleet
+}
+
+fn Model.sells(self, host: Host) -> Int {
+  if @marked.has(host.name) { 0 } else { search(host, @free(host), @sizes[0], :reserve) }
+}
+
+// The move of a guest to this host, if the host can take it.
+fn Model.move_to(self, host: Host, at: Int) -> Move? {
+  guest = @guests[at]
+  free = @free(host)
+  parts = List.filled_by(guest.sockets.size, part => part)
+  var sockets = List.filled(parts.size, -1)
+  for part in parts {
+    if sockets[part] >= 0 { continue }
+    group = parts.filter(other => guest.sockets[other] == guest.sockets[part])
+    open = List.filled_by(host.cores.size, socket => socket).filter(socket => {
+      not sockets.has(socket)
+        and free.cores[socket] >= group.sum(other => guest.cores[other])
+        and free.memory[socket] >= group.sum(other => guest.memory[other])
+    })
+
+    tightest = try open.min_by(socket => (free.cores[socket], socket))
+    for other in group { sockets[other] = tightest }
+  }
+
+  move = Move { guest: at, to: host.name, sockets }
+  moved = @after([move])
+  if is_possible(moved.free(host), :disk)
+      and not moved.is_in_reserve(at)
+      and moved.sells(host) == @sells(host) {
+    return move
+  }
+
+  none
+}
+
+// Whether the guest's host is short of its reserve of something that the guest uses.
+pub fn Model.is_in_reserve(self, at: Int) -> Bool {
+  guest = @guests[at]
+  @hosts.any(host => {
+    free = @free(host)
+    host.name == guest.host
+      and ((guest.cores.sum() > 0 and 100 * free.cores.sum() < host.percent * host.cores.sum())
+        or (guest.memory.sum() > 0 and 100 * free.memory.sum() < host.percent * host.memory.sum())
+        or (guest.disk > 0 and 100 * free.disk < host.percent * host.disk))
+  })
+}
+
+// The moves of one step, which are none if it fails. `hosts` are those in service.
+fn Model.step(self, source: Host, hosts: [Host], moved: [Int]) -> List<Move> {
+  order = List
+    .filled_by(@guests.size, at => at)
+    .filter(
+      at => @guests[at].host == source.name and @guests[at].pin != "yes" and not moved.has(at)
+    )
+    .sorted_by(at => (-@guests[at].cores.sum(), -@guests[at].memory.sum(), at))
+  before = @sells(source)
+  var moves = List<Move>()
+  for at in order {
+    now = @after(moves)
+    if now.sells(source) > before { break }
+    takers = hosts
+      .filter(host => host.cluster == source.cluster and host.name != source.name)
+      .sorted_by(host => now.free(host).cores.sum())
+    if takers.filter_map(host => now.move_to(host, at)).first() is some(move) { moves.push(move) }
+  }
+
+  if @after(moves).sells(source) <= before { return [] }
+  for at in reverse 0..moves.size {
+    others = moves[..at] + moves[at + 1..]
+    if @after(others).sells(source) > before { moves = others }
+  }
+
+  moves
+}
+
+// The rows of a plan as CSV, and each size's count before and after it.
+pub data Outcome { rows: List<Text>, machines: Int, pinned: Int, changes: List<Text> }
+
+pub fn Model.plan(self, want: Int?, cluster: Text?) -> Outcome {
+  listed = @hosts
+    .group_by(host => host.cluster)
+    .values()
+    .flat_map(members => members)
+    .filter(host => cluster is none or cluster == host.cluster)
+  hosts = listed.filter(host => not @marked.has(host.name))
+  var now = copy self, waiting = copy hosts, moved = List<Int>(), rows = List<Text>(), steps = 0
+  while not waiting.is_empty() {
+    if want is some(enough) and hosts.sum(host => now.sells(host)) >= enough { break }
+    source = waiting.sorted_by(host => -now.counts(host, @sizes[0])[5])[0]
+    moves = now.step(source, hosts, moved)
+    if moves.is_empty() { waiting.retain(host => host != source) } else { steps += 1 }
+    for move in moves {
+      now = now.after([move])
+      moved.push(move.guest)
+      guest = @guests[move.guest]
+      route = "{source.cluster},{source.name},{move.to},{joined(move.sockets, "+")}"
+      machines = hosts.sum(host => now.sells(host))
+      rows.push("{steps},g{move.guest},{guest.cores.sum()},{guest.memory.sum()},{route},{machines}")
+    }
+  }
+
+  Outcome {
+    rows,
+    machines: hosts.sum(host => now.sells(host)),
+    pinned: @guests.count(
+      guest => guest.pin == "yes" and listed.any(host => host.name == guest.host)
+    ),
+    changes: @sizes.map(size => {
+      counts = [self, now].map(fleet => hosts.sum(host => fleet.counts(host, size)[0]))
+      "{size.name},{joined(counts, ",")}"
+    }),
+  }
+}
+
+pub fn Model.last_cluster(self) -> Text { @hosts[@hosts.size - 1].cluster }
