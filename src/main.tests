@@ -1,7 +1,7 @@
 // These tests run the real main on a simulated machine that holds the demo fleet, or a drawn one.
 import random { Rng }
 import server/scenarios { CommandResult, run_command, write_file }
-import ./model { Model }
+import ./model { Model, Move }
 
 const demo_hosts: Str = embed "../demo/hosts.csv"
 const demo_guests: Str = embed "../demo/guests.csv"
@@ -650,5 +650,57 @@ test "every plan agrees with a plain model" with scenarios {
     // The plans really do have later steps, and guests in several parts.
     expect rows.count(row => row.starts_with("3,")) >= 20
     expect rows.count(row => row.has('+')) >= 20
+  })
+}
+
+fn number_in(cell: Str) -> Int { cell.to_int() else panic("the cell holds a number") }
+
+// Writes the moves into guests.csv, and returns what `hosts` then says that each host sells.
+fn sold_after(fleet: Model, moves: [Move]) -> Map<Text, Int> {
+  write_model(fleet.after(moves))
+  outcome = run_command("hosts demo --size b --csv")
+  expect outcome.exit_code == 0
+  rows = outcome.stdout.lines()[1..].map(line => line.split(',').list())
+  Map.of(rows, cells => ("{cells[2]}", number_in(cells[3])))
+}
+
+// This goes by what's printed, and not by how the moves were chosen. Returns how many there are.
+fn expect_safe_plan(fleet: Model) -> Int {
+  var done = List<Move>(), sold = sold_after(fleet, [])
+  output = run_command("moves demo --size b --csv").stdout
+  rows = output.lines()[1..].map(line => line.split(',').list())
+  for step in rows.chunks_by(cells => number_in(cells[0])) {
+    first = done.size
+    at_start = sold.values().sum()
+    for cells in step {
+      move = Move {
+        guest: number_in(cells[1][1..]),
+        to: cells[6],
+        sockets: cells[7].split('+').map(cell => number_in(cell)),
+      }
+
+      expect fleet.may_make(move) and done.all(earlier => earlier.guest != move.guest)
+      done.push(move)
+      now = sold_after(fleet, done)
+      expect now.values().sum() == number_in(cells[8])
+      expect now.all((host, machines) => machines >= sold[host])
+      expect not fleet.after(done).is_in_reserve(move.guest)
+      sold = now
+    }
+
+    expect sold.values().sum() > at_start
+    for at in first..done.size {
+      expect sold_after(fleet, done[..at] + done[at + 1..]).values().sum() == at_start
+    }
+  }
+
+  done.size
+}
+
+test "a plan can stop after any move, harms no host, and has no move to spare" with scenarios {
+  with_demo(() => {
+    var rng = random.new(2), moves = 0
+    for _ in 0..200 { moves += expect_safe_plan(model.draw_crowded(edit rng)) }
+    expect moves >= 200
   })
 }

@@ -431,3 +431,13 @@ pub fn Model.plan(self, want: Int?, cluster: Text?) -> Outcome {
 }
 
 pub fn Model.last_cluster(self) -> Text { @hosts[@hosts.size - 1].cluster }
+
+// The guest isn't pinned, and goes from one host in service to another of the same cluster.
+pub fn Model.may_make(self, move: Move) -> Bool {
+  guest = @guests[move.guest]
+  ends = @hosts.filter(host => host.name == guest.host or host.name == move.to)
+  guest.pin != "yes"
+    and ends.size == 2
+    and ends[0].cluster == ends[1].cluster
+    and not ends.any(host => @marked.has(host.name))
+}
