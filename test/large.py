@@ -1,6 +1,7 @@
 #!/usr/bin/env python3
 # Runs the built program, $PROGRAM, on a fleet of 20,000 hosts, and checks that its three reports
-# agree with the input and with each other. An argument gives another number of hosts.
+# agree with the input and with each other, and that a full plan is quick and does what it says.
+# An argument gives another number of hosts.
 import collections, csv, io, os, random, subprocess, sys
 
 host_count = int(sys.argv[1]) if len(sys.argv) > 1 else 20_000
@@ -29,7 +30,7 @@ with (
         cores_of[host] = 64 * sockets
         cores, memory = "+".join(["64"] * sockets), "+".join(["262144"] * sockets)
         reserve = rng.choice((0, 10, 25))
-        print(host, f"c{number % 200}", cores, memory, 800 * sockets, reserve, sep=",", file=hosts)
+        print(host, f"c{number % (host_count // 100 or 1)}", cores, memory, 800 * sockets, reserve, sep=",", file=hosts)
         if number % 50 == 7:
             marked.add(host)
             print(host, "repair", sep=",", file=marks)
@@ -44,8 +45,8 @@ reasons = ["fragmentation", "memory", "disk", "policy"]
 columns = ["machines", "total", "used", "reserved", "sellable", "stranded"] + reasons
 
 
-def report(command):
-    arguments = [os.environ["PROGRAM"], command, "fleet", "--csv"]
+def report(command, *options):
+    arguments = [os.environ["PROGRAM"], command, "fleet", "--csv", *options]
     output = subprocess.run(arguments, check=True, stdout=subprocess.PIPE, text=True).stdout
     for row in csv.DictReader(io.StringIO(output)):
         yield row, {column: int(row[column]) for column in columns}
@@ -76,3 +77,33 @@ assert all(order == sorted(order) for order in ranked.values())
 for row, n in report("sizes"):
     assert n == sums.pop(row["size"]) and n["machines"] > 0, row
 assert not sums
+
+
+def machines_by_host(size):
+    return {row["host"]: n["machines"] for row, n in report("hosts", "--size", size)}
+
+
+# A full plan, in clusters of 100. Processor time is used, since other scripts run beside this one.
+size = "64x2048"
+before = machines_by_host(size)
+arguments = [os.environ["PROGRAM"], "moves", "fleet", "--size", size, "--csv"]
+started = os.times().children_user
+output = subprocess.run(arguments, check=True, stdout=subprocess.PIPE, text=True).stdout
+seconds = os.times().children_user - started
+assert seconds < 10 * max(1, host_count / 20_000), seconds
+
+moves = list(csv.DictReader(io.StringIO(output)))
+assert len({move["guest"] for move in moves}) == len(moves) > host_count
+assert not any(move["from"] in marked or move["to"] in marked for move in moves)
+with open("fleet/guests.csv") as file:
+    header, *lines = file.read().splitlines()
+cells_of = {line.split(",")[0]: line.split(",") for line in lines}
+
+for done in (moves[: len(moves) // 2], moves):
+    for move in done:
+        cells_of[move["guest"]][1:3] = move["to"], move["socket"]
+    with create("guests", header) as guests:
+        guests.writelines(",".join(cells) + "\n" for cells in cells_of.values())
+    after = machines_by_host(size)
+    assert sum(after.values()) == int(done[-1]["machines"]), done[-1]
+    assert all(after[host] >= before[host] for host in before)
