@@ -32,6 +32,10 @@ pub fn parse_fleet(files: Files, detail: Detail = :hosts_only) -> Fleet {
     are_listed_sizes(result.sizes, rows_in<SizeRow>(files.sizes))
   }
 
+  claim if succeeds and detail == :with_guests {
+    result.guests.map(guest => guest.row) == listed_in(files).guests
+  }
+
   (roster, guests) = read_roster(files, detail)
   Fleet { clusters: into_clusters(roster), sizes: parse_sizes(files.sizes), guests }
 }
@@ -64,7 +68,7 @@ pub fn Fleet.keep_only_cluster(edit self, name: Name) {
     @clusters == (old @clusters).filter(cluster => cluster.name == name)
   }
 
-  claim @sizes == old @sizes
+  claim @sizes == old @sizes, @guests == old @guests
 
   choices = @clusters.map(cluster => cluster.name)
   if not choices.has(name) { fail UnknownName { kind: "cluster", name, choices } }
@@ -146,6 +150,10 @@ fn read_roster(files: Files, detail: Detail) -> (Roster, List<Guest>) {
   claim if succeeds { result.0.follows(listed_in(files)) }
   claim if succeeds { has_no_slip_in_case(listed_in(files).hosts) }
 
+  claim if succeeds and detail == :with_guests {
+    result.1.map(guest => guest.row) == listed_in(files).guests
+  }
+
   var roster = Roster {}
   var host_names = Spellings { kind: "host" }, cluster_names = Spellings { kind: "cluster" }
   var host_rows = open_rows<HostRow>("hosts.csv", files.hosts)
@@ -169,6 +177,7 @@ fn read_roster(files: Files, detail: Detail) -> (Roster, List<Guest>) {
   while guest_rows.next() is some(row) {
     invariant guest_rows.text == files.guests, guest_rows.is_in_step()
     invariant roster.follows(Listing { hosts: host_rows.done, guests: guest_rows.done })
+    invariant if detail == :with_guests { guests.map(guest => guest.row) == guest_rows.done }
 
     roster.add_guest(row) catch e { fail guest_rows.locate(e) }
     if detail == :with_guests {
@@ -301,7 +310,7 @@ pub fn charge(edit host: Host, row: GuestRow) {
 }
 
 // The host is as it was, but for the guest's first `parts` parts and what's used of its disk.
-spec fn is_charged(host: Host, before: Host, guest: GuestRow, parts: Int) -> Bool {
+pub spec fn is_charged(host: Host, before: Host, guest: GuestRow, parts: Int) -> Bool {
   host.name == before.name
     and host.reserve_percent == before.reserve_percent
     and host.maintenance == before.maintenance

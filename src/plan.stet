@@ -1,9 +1,12 @@
 // A plan of moves, and the fleet as those moves leave it. Whatever proposes a move, it's checked
 // here before it joins the plan.
-import ./fit
 import ./hosts { Host, Resource }
-import ./inventory { Fleet, Guest, GuestRow, Member, PerSocket }
+import ./inventory { Fleet, Guest, GuestRow, HostRow, Member, PerSocket }
+import ./listing { Listing, is_within }
 import ./names { Name }
+import ./room
+import ./rules { most_sellable }
+import ./safety { has_reserve_for, is_needed, is_with_guest, is_within_cluster }
 import ./sizes { MachineSize }
 
 // `guest` is a position in the plan's guests, and `socket` is its new cell for guests.csv.
@@ -43,11 +46,35 @@ pub type Plan {
   pub readonly moves: List<Move> = [],
   moved: Set<Name> = Set(),
 }
+  claim @machines == @hosts.values().sum(member => most_sellable(member.host, @size))
+  claim every name, member in @hosts { member.host.name == name }
+
+  // No guest moves twice, leaves its cluster, or goes to or from a host under maintenance.
+  claim @moves.all_distinct(move => move.guest.guest)
+  claim every move in @moves { @moved.has(move.guest.guest) }
+  claim every move in @moves { is_within_cluster(move, @hosts) }
 
 pub fn Plan.new(take fleet: Fleet, size: MachineSize) -> Plan {
+  // The plan starts from exactly the fleet's hosts and guests.
+  claim result.size == size, result.guests == (old fleet).guests, result.moves.size == 0
+  claim every cluster in (old fleet).clusters {
+    every host in cluster.hosts {
+      result.hosts.get(host.name) == Member { cluster: cluster.name, host }
+    }
+  }
+
+  claim every _, member in result.hosts {
+    any cluster in (old fleet).clusters {
+      cluster.name == member.cluster and cluster.hosts.has(member.host)
+    }
+  }
+
   var members = Map<Name, Member>()
   for cluster in fleet.clusters {
-    for host in cluster.hosts { members[host.name] = Member { cluster: cluster.name, host } }
+    for host in cluster.hosts {
+      if members.has(host.name) { panic("a fleet has each host once") }
+      members[host.name] = Member { cluster: cluster.name, host }
+    }
   }
 
   machines = members.values().sum(member => machines_on(member.host, size))
@@ -56,21 +83,89 @@ pub fn Plan.new(take fleet: Fleet, size: MachineSize) -> Plan {
 
 // Adds moves that together make `source` sell more. After a failure, the plan must be thrown away.
 pub fn Plan.add_step(edit self, source: Name, proposals: [Proposal]) {
+  claim @size == old @size
+  claim if succeeds {
+    (old @moves).is_prefix_of(@moves) and @moves.size == old @moves.size + proposals.size
+  }
+
+  // The source sells more, and wouldn't if any one of the step's guests had stayed.
+  claim if succeeds {
+    most_sellable(@hosts[source].host, @size) > most_sellable((old @hosts)[source].host, @size)
+  }
+
+  claim if succeeds {
+    every at in old @moves.size..@moves.size {
+      @moves[at].guest.host == source
+        and is_needed(@moves[at].guest, @hosts[source].host, (old @hosts)[source].host, @size)
+    }
+  }
+
   step = if @moves.last() is some(last) { last.step + 1 } else { 1 }
   first = @moves.size
   before = machines_on(@hosts[source].host, @size)
-  for proposal in proposals { @add_move(step, source, proposal) }
+  for at, proposal in proposals {
+    invariant @size == old @size, (old @moves).is_prefix_of(@moves), @moves.size == first + at
+    invariant every later in first..@moves.size { @moves[later].guest.host == source }
+
+    @add_move(step, source, proposal)
+  }
 
   host = @hosts[source].host
   if machines_on(host, @size) <= before { fail BrokenRule.no_gain }
-  for move in @moves[first..] {
-    if machines_on(with_guest(copy host, move.guest), @size) > before {
-      fail BrokenRule.needless_move
+  for at in first..@moves.size {
+    invariant every done in first..at {
+      is_needed(@moves[done].guest, host, (old @hosts)[source].host, @size)
     }
+
+    undone = with_guest(copy host, @moves[at].guest)
+    if machines_on(undone, @size) > before { fail BrokenRule.needless_move }
   }
 }
 
 fn Plan.add_move(edit self, step: Int, source: Name, proposal: Proposal) {
+  claim @size == old @size
+
+  // One row is added, for a guest that isn't pinned, and is written into that guest alone.
+  claim if succeeds {
+    was = (old @guests)[proposal.guest]
+    move = @moves[old @moves.size]
+    @moves == old @moves + [move]
+      and move.guest == was.row
+      and move.guest.host == source
+      and move.machines == @machines
+      and not was.is_pinned
+      and @guests == (old @guests).with_item_at(proposal.guest, Guest {
+        ..was,
+        row: GuestRow { ..was.row, host: move.to, socket: move.socket },
+      })
+      and is_within(@guests[proposal.guest].row, @hosts[move.to].host.sockets.size)
+      and has_reserve_for(@hosts[move.to].host, move.guest)
+  }
+
+  // No host loses a machine, and only the source gains any.
+  claim if succeeds {
+    @hosts.size == old @hosts.size and every name, was in old @hosts {
+      @hosts.has(name)
+        and @hosts[name].cluster == was.cluster
+        and most_sellable(@hosts[name].host, @size) >= most_sellable(was.host, @size)
+        and (name == source
+          or most_sellable(@hosts[name].host, @size) == most_sellable(was.host, @size))
+    }
+  }
+
+  // A host that was as the files describe it still is, once the move is written into guests.csv.
+  claim every files: Listing, row: HostRow {
+    if succeeds
+        and files.guests == (old @guests).map(guest => guest.row)
+        and (old @hosts).has(row.host)
+        and files.describes((old @hosts)[row.host].host, row) {
+      Listing { ..files, guests: @guests.map(guest => guest.row) }.describes(
+        @hosts[row.host].host,
+        row,
+      )
+    }
+  }
+
   guest = @guests[proposal.guest].row
   giver = @hosts[source]
   taker = @hosts[proposal.to]
@@ -108,16 +203,27 @@ fn Plan.add_move(edit self, step: Int, source: Name, proposal: Proposal) {
   @guests[proposal.guest].row = moved
 }
 
-pub fn machines_on(host: Host, size: MachineSize) -> Int { fit.fit_on(host, size).sellable }
+pub fn machines_on(host: Host, size: MachineSize) -> Int {
+  claim result == most_sellable(host, size)
+
+  room.on_host(host, size).machines
+}
 
 // The guest is charged just as it would be if it were read from guests.csv.
 pub fn with_guest(take host: Host, guest: GuestRow) -> Host {
+  claim if succeeds { is_with_guest(result, old host, guest) }
+  claim if succeeds { is_within(guest, result.sockets.size) }
+
   inventory.charge(edit host, guest) catch _ { fail BrokenRule.no_space }
   host
 }
 
 pub fn without_guest(take host: Host, guest: GuestRow) -> Host {
+  claim is_with_guest(old host, result, guest)
+
   for at, number in guest.socket.amounts {
+    invariant inventory.is_charged(old host, host, guest, at), host.disk == old host.disk
+
     edit socket = host.sockets[number]
     socket.cores.release(guest.cores.amounts[at])
     socket.memory.release(guest.memory_mib.amounts[at])
@@ -128,5 +234,7 @@ pub fn without_guest(take host: Host, guest: GuestRow) -> Host {
 }
 
 fn keeps_reserve(host: Host, guest: GuestRow) -> Bool {
+  claim if result { has_reserve_for(host, guest) }
+
   Resource.all.all(resource => guest.total(resource) == 0 or not host.supply(resource).is_short())
 }
