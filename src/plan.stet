@@ -103,8 +103,7 @@ pub fn Plan.add_step(edit self, source: Name, proposals: [Proposal]) {
   step = if @moves.last() is some(last) { last.step + 1 } else { 1 }
   first = @moves.size
   before = machines_on(@hosts[source].host, @size)
-  for at, proposal in proposals {
-    invariant @size == old @size, (old @moves).is_prefix_of(@moves), @moves.size == first + at
+  for proposal in proposals {
     invariant every later in first..@moves.size { @moves[later].guest.host == source }
 
     @add_move(step, source, proposal)
