@@ -1,13 +1,14 @@
 # Stranded Host Capacity
 
 `stranded` reports how much of a server fleet's free capacity can really be sold as virtual
-machines, and why the rest can't.
+machines, and why the rest can't. It also plans the moves of guests that would make room.
 
     stet build -o tmp/stranded
-    tmp/stranded sizes demo                   # compare the sizes, over the whole fleet
-    tmp/stranded clusters demo --size large   # rank the clusters by sellable room
-    tmp/stranded hosts demo --cluster east    # show what fits on each host
-    tmp/stranded hosts demo --csv             # any report can be CSV
+    tmp/stranded sizes demo                       # compare the sizes, over the whole fleet
+    tmp/stranded clusters demo --size large       # rank the clusters by sellable room
+    tmp/stranded hosts demo --cluster east        # show what fits on each host
+    tmp/stranded hosts demo --csv                 # any report can be CSV
+    tmp/stranded moves demo/crowded --size huge   # plan the moves that make room for a size
 
 `clusters` and `hosts` print a table for each size, unless `--size` picks one. The first report is:
 
@@ -32,6 +33,42 @@ total = used + reserved + sellable + stranded. A stranded core gets the first re
 All the free cores of a host under maintenance count as policy. A later reason may apply as well, so
 adding memory doesn't always make the cores under "memory" sellable.
 
+## Making room
+`stranded moves FOLDER --size NAME [--want N] [--cluster NAME] [--csv]` prints a plan, and changes no
+file. The fleet in [demo/crowded/](demo/crowded) has 168 free cores, and no room for a huge machine:
+
+    The plan has 2 moves. 1 guest is pinned.
+
+    huge: 64 cores and 262144 MiB on 2 sockets, with 800 GiB of disk
+    step  guest    cores  memory_mib  cluster  from  to  socket  machines
+    1     db-1        24       98304  west     w2    w3  0+1            0
+    1     cache-1     14       57344  west     w2    w1  0              1
+
+    Machines for sale. Sizes are alternatives for the same cores, so don't add them.
+    size   before  after
+    small      69     69
+    large       7      6
+    huge        0      1
+
+`socket` is the guest's new cell for guests.csv, and `machines` is the count after that move, in the
+one cluster if `--cluster` is given. You can stop after any move. Room for one size can cost another,
+as it costs a large machine here. `--csv` prints just the moves.
+
+**A shorter or better plan may exist.** This one is made a step at a time, and never looks ahead:
+1. Take the host in service with the most stranded cores that hasn't been set aside.
+2. Move its guests, most cores first, then most memory, then in file order, until it sells more.
+3. If it never does, undo those moves and set the host aside. It can still take guests.
+4. Otherwise, from the last move to the first, undo each that the gain doesn't need.
+
+A guest moves whole, at most once, within its cluster, and never if it's pinned. Its parts that share
+a socket stay together, and the others stay apart. Each such group, in listed order, takes the unused
+socket with the fewest free cores that holds it, the lowest on a tie. The guest goes to the host in
+service with the fewest free cores on which it fits that way, without using the reserve or costing a
+machine of the size. Ties between hosts go to the one that `hosts` lists first.
+
+The plan ends when every host in service is set aside, or when there are `--want` machines, counting
+those that already fit. N is from 1 to 4,294,967,295.
+
 ## Input
 A fleet is a folder with four CSV files, like [demo/](demo). Each needs its header, even if it has no
 rows. Columns may be in any order, and extra ones are ignored. Numbers are whole, up to 4,294,967,295.
@@ -54,6 +91,8 @@ The folder may be a link, but a file in it can't be a link to somewhere outside 
 - A guest's `socket` counts from 0. One that spans sockets lists them, and what it uses on each, as
   in `db-1,w1,0+1,8+8,32768+32768,500`. One that names a socket twice, as in `0+0`, is charged for
   both parts there, and for its disk once.
+- guests.csv may have a column `pinned`, holding `yes`, `no` or nothing. `moves` refuses any other
+  value, and the other commands ignore the column.
 - Names that differ only in invisible characters, in the kind of space, in spaces around them or in how
   an accent was typed are the same name.
 - Two hosts, or two clusters, that differ only in case (by Unicode's simple case folding) are refused.
@@ -64,7 +103,8 @@ The folder may be a link, but a file in it can't be a link to somewhere outside 
 
 The exit code is 1 for input that is malformed or contradicts itself (the message names the file and
 line), 2 for a wrong command line or a file that can't be read as UTF-8 text, and 3 if the report
-can't be written. A closed pipe, as with `| head`, ends it quietly with 141.
+can't be written. It's 4 if a plan falls short of `--want`: the plan is still printed, and standard
+error says how many machines it reaches. A closed pipe, as with `| head`, ends it quietly with 141.
 
 ## What is proved, and what is tested
 Proved for any four files that are accepted (src/listing.stet and src/rows.stet have the definitions):
@@ -91,14 +131,32 @@ Proved for every host and size (src/rules.stet has the definitions):
 - The ranking has every cluster with its totals, never puts one with less to sell above one with
   more, and breaks ties by name.
 
+Checked on every run, as each step joins a plan, by checks that are proved to ensure the following
+(src/plan.stet and src/safety.stet). A step that failed one would end the run with no plan printed.
+- No guest moves twice or leaves its cluster, no pinned guest moves, and no host under maintenance
+  gives or takes one.
+- A guest fits its new host and sockets, and that host still has its reserve of each resource that
+  the guest uses. No move costs any host a machine of the size.
+- After each move, every host is as the files would describe it with the moves so far written into
+  guests.csv, and the move's count is the sum of what those hosts can sell.
+- Each step makes its host sell more, and no other. With any one of the step's guests back on it, that
+  host would sell no more than before the step.
+
 The proofs start from rows, as the csv library reads them, and stop at the counts. They don't show
 that a run finishes, and an overflow is checked at run time. These are only tested:
 - Before the rows: opening the right files, checking headers, turning cells such as `32+32` into
-  numbers, and reducing a name to its plain spelling.
+  numbers, reading `pinned`, and reducing a name to its plain spelling.
 - That valid input is accepted, and the message and exit code for input that isn't.
 - After the counts: which hosts and sizes a command reports on, the order of clusters in `hosts`, the
   opening lines and notes, and printing each number in its column.
+- The search for a plan: that it chooses the hosts, guests and sockets described above, keeps a guest's
+  parts together or apart, stops when it should, and never proposes a step that fails a check.
 
 All three reports, as tables and as CSV, are compared with a plain model that tries every placement,
 on 170 small fleets. The built program is tested on 20,000 hosts. A report on 200,000 hosts,
 1.9 million guests and 8 sizes took 2 to 5 seconds and 300 MB.
+
+Plans are compared with the same model on 400 small fleets, and 200 more plans are replayed through
+`hosts` a move at a time. A full plan for 20,000 hosts in clusters of 100 took about a second with
+290,000 guests, and 2 to 5 seconds and up to 800 MB with 1.2 to 1.6 million. Time grows with the size
+of a cluster: the same 20,000 hosts and 290,000 guests in one cluster took about a minute.
