@@ -158,5 +158,5 @@ on 170 small fleets. The built program is tested on 20,000 hosts. A report on 20
 
 Plans are compared with the same model on 400 small fleets, and 200 more plans are replayed through
 `hosts` a move at a time. A full plan for 20,000 hosts in clusters of 100 took about a second with
-290,000 guests, and 2 to 5 seconds and up to 800 MB with 1.2 to 1.6 million. Time grows with the size
-of a cluster: the same 20,000 hosts and 290,000 guests in one cluster took about a minute.
+290,000 guests, and 3 to 6 seconds and about 800 MB at most with 1.2 to 1.6 million. Time grows with
+the size of a cluster: the same 20,000 hosts and 290,000 guests in one cluster took about a minute.
