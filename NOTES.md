@@ -1,8 +1,9 @@
 # Notes
 
 ## Open questions about the spec
-- **Should `moves` refuse a heading such as `Pinned`?** Here it's an extra column, and is ignored like
-  any other, so its guests may move. The plan then says that 0 guests are pinned, but CSV doesn't.
+- **Should `--max-moves` ever cut a step short?** The ticket ends a plan "when it has used up its N
+  moves", but part of a step gains nothing, and rule 14 says that every move is needed. So here the plan
+  ends before the first step that doesn't fit whole. It may then have fewer than N moves, or none.
 
 ## Rules that must always hold
 1. For any one size, a host's used, reserved, sellable and stranded cores add up exactly to its
@@ -24,6 +25,8 @@
 13. No move touches a pinned guest or a host under maintenance, leaves its cluster, takes from a
     reserve, or costs any host a machine of the size that is planned for.
 14. Every move is needed: without it, its step would gain nothing.
+15. A plan never has more moves than `--max-moves`.
+16. A limited plan's rows are the first rows of the plan without the limit, unchanged.
 
 ## Other rules
 - The reserve is a percentage of each whole host, wherever it's left on the sockets. So after the sales,
@@ -57,8 +60,10 @@
   a spreadsheet or a terminal.
 - `pinned` is exactly `yes`, `no` or nothing, so `Yes` is refused by `moves`. Pinned guests on a host
   under maintenance are counted too.
+- `moves` refuses a heading of guests.csv that is `pinned` only in its plain spelling and ignoring case.
+  That comes after a missing column, and before any problem in a row.
 - A guest uses a resource if its total of it is above 0. So one with no disk may move to a host that is
   short of its reserve of disk.
 - A plan takes hosts with no stranded cores too, last. A host that has gained may be taken again.
-- A step is never cut short, so a plan may pass `--want`. Without `--want`, a plan never gives 4, and
-  a plan that can't be written gives 3 even if it also falls short.
+- A step is never cut short, so a plan may pass `--want`, or stop below `--max-moves`. Without `--want`,
+  a plan never gives 4, and a plan that can't be written gives 3 even if it also falls short.
