@@ -20,7 +20,7 @@ type Command =
   | sizes(folder: cli.File)  // compare the sizes on sale, over the whole fleet
   | clusters(folder: cli.File, ClusterOptions)  // rank the clusters by sellable room, for each size
   | hosts(folder: cli.File, HostOptions)  // show what fits on each host, for each size
-  | moves(folder: cli.File, MoveOptions)  // plan the moves of guests that make room for a size
+  | moves(folder: cli.File, MoveOptions)  // plan moves that make room for a size, up to --max-moves
 
 data ClusterOptions {
   size: Name?,  // show only this size
@@ -32,9 +32,10 @@ data HostOptions {
 }
 
 data MoveOptions {
-  size: Name,       // make room for this size
-  want: Positive?,  // stop when N machines fit, or exit with 4 if they never do
-  cluster: Name?,   // plan only for this cluster
+  size: Name,            // make room for this size
+  want: Positive?,       // stop when N machines fit, or exit with 4 if they never do
+  max_moves: Positive?,  // make at most N moves, in whole steps
+  cluster: Name?,        // plan only for this cluster
 }
 
 Options is cli.Cli { command as "COMMAND" }
@@ -42,7 +43,10 @@ ClusterOptions is cli.Cli { size as "--size NAME" }
 HostOptions is cli.Cli { size as "--size NAME", cluster as "--cluster NAME" }
 
 MoveOptions is cli.Cli {
-  size as "--size NAME", want as "--want N", cluster as "--cluster NAME"
+  size as "--size NAME",
+  want as "--want N",
+  max_moves as "--max-moves N",
+  cluster as "--cluster NAME"
 }
 
 fn read_files(folder: Path) -> Files {
@@ -66,7 +70,7 @@ fn prepare_plan(folder: Path, options: MoveOptions) -> (Fleet, View) {
   var fleet = inventory.parse_fleet(read_files(folder), :with_guests)
   size = fleet.size_named(options.size)
   if options.cluster is some(name) { fleet.keep_only_cluster(name) }
-  plan = search.find_plan(fleet, size, options.want)
+  plan = search.find_plan(fleet, size, options.want, options.max_moves)
   (fleet, :moves(plan))
 }
 

@@ -579,11 +579,102 @@ test "a plan stops at what's wanted, or says how far it got" with scenarios {
 
 test "a plan needs a size, and a count and a cluster that make sense" with scenarios {
   with_demo(() => {
-    bad_counts = ["0", "-1", "4294967296", "1.5", "many"].map(n => "--size huge --want {n}")
+    bad_counts = ["0", "-1", "4294967296", "1.5", "many"].flat_map(n => {
+      ["--size huge --want {n}", "--size huge --max-moves {n}"]
+    })
+
     for options in bad_counts + ["", "--want 1", "--size Huge", "--size huge --cluster south"] {
       outcome = run_command("moves demo {options}")
       expect (outcome.exit_code, outcome.stdout) == (2, "")
     }
+  })
+}
+
+// The full plan for "big" has steps of 2 moves, 1 move and 1 move.
+fn write_busy_fleet() {
+  hosts = ["e1,east", "e2,east", "e3,east", "e4,east", "w1,west", "w2,west"].map(
+    host => "{host},16,65536,500,0"
+  )
+  write_fleet(hosts.map(row => row[..]), [
+    "a,e1,0,4,4096,10,", "b,e1,0,2,2048,10,", "c,e2,0,8,8192,10,", "d,e3,0,9,9216,10,yes",
+    "e,e4,0,8,8192,10,", "f,w1,0,7,7168,10,", "g,w2,0,9,9216,10,",
+  ])
+  write_file("demo/sizes.csv", "{demo_sizes.lines()[0]}\nsmall,1,4,4096,10\nbig,1,16,16384,100\n")
+}
+
+test "a plan ends at its limit or at what's wanted, whichever comes first" with scenarios {
+  with_demo(() => {
+    write_busy_fleet()
+    command = "moves demo --size big --csv"
+    three = planned([
+      "1,a,4,4096,east,e1,e3,0,0", "1,b,2,2048,east,e1,e3,0,1", "2,f,7,7168,west,w1,w2,0,2",
+    ])
+
+    expect run_command(command).stdout == "{three.stdout}3,c,8,8192,east,e2,e4,0,3\n"
+    expect run_command("{command} --max-moves 4294967295") == run_command(command)
+    expect run_command("{command} --max-moves 3") == three
+    expect run_command("{command} --max-moves 4294967295 --want 2") == three
+    expect run_command("{command} --max-moves 3 --want 2") == three
+    expect run_command("{command} --max-moves 3 --want 3") == CommandResult {
+      ..refused(4, "the plan reaches only 2 machines, of the 3 wanted"),
+      stdout: three.stdout,
+    }
+  })
+}
+
+test "a limited plan's counts describe the moves that are printed" with scenarios {
+  with_demo(() => {
+    write_busy_fleet()
+    expect run_command("moves demo --size big --max-moves 2") == printed("""
+      The plan has 2 moves. 1 guest is pinned.
+
+      big: 16 cores and 16384 MiB on 1 socket, with 100 GiB of disk
+      step  guest  cores  memory_mib  cluster  from  to  socket  machines
+      1     a          4        4096  east     e1    e3  0              0
+      1     b          2        2048  east     e1    e3  0              1
+
+      Machines for sale. Sizes are alternatives for the same cores, so don't add them.
+      size   before  after
+      small      10     11
+      big         0      1
+      """)
+  })
+}
+
+test "a limit never leaves a move that gains nothing" with scenarios {
+  with_demo(() => {
+    write_busy_fleet()
+    expect run_command("moves demo --size big --max-moves 1 --csv") == planned([])
+    short = run_command("moves demo --size big --max-moves 1 --want 1")
+    expect short.exit_code == 4
+    expect short.stderr == "stranded: the plan reaches only 0 machines, of the 1 wanted\n"
+    expect short.stdout.starts_with("The plan has 0 moves.")
+    expect short.stdout.ends_with("small      10     10\nbig         0      0\n")
+  })
+}
+
+test "moves that are tried and undone use up none of the limit" with scenarios {
+  with_demo(() => {
+    hosts = [
+      "h0,east,8+8,32768+32768,500,0", "h1,east,8+8,32768+32768,500,0", "h2,east,7,32768,500,0",
+      "h3,east,8,32768,500,0", "w1,west,16,65536,500,0",
+    ]
+
+    write_fleet(hosts, [
+      "p,h0,0,1,1024,10,yes", "q,h0,1,1,1024,10,yes", "r,h0,1,2,2048,10,", "s,h1,0,1,1024,10,yes",
+      "x,h1,0,3,3072,10,", "y,h1,1,2,2048,10,", "z,h3,0,2,2048,10,",
+    ])
+    write_file("demo/sizes.csv", "{demo_sizes.lines()[0]}\neight,1,8,8192,50\n")
+    expect run_command("moves demo --size eight --max-moves 1 --cluster east --csv")
+      == planned(["1,y,2,2048,east,h1,h3,0,1"])
+  })
+}
+
+test "the help names the limit, and so does the message for a bad one" with scenarios {
+  with_demo(() => {
+    expect run_command("--help").stdout.contains("--max-moves")
+    expect run_command("moves --help").stdout.contains("--max-moves N")
+    expect run_command("moves demo --size huge --max-moves 0").stderr.contains("--max-moves")
   })
 }
 

@@ -3,11 +3,12 @@ import ./hosts { Host }
 import ./inventory { Cluster, Fleet, Guest, GuestRow }
 import ./names { Name }
 import ./plan { Plan, Proposal, machines_on, with_guest, without_guest }
-import ./sizes { MachineSize }
+import ./sizes { MachineSize, Positive }
 import ./vacancy { Vacancy }
 
-// Goes on until there are `want` machines, if that's given, or until every host is set aside.
-pub fn find_plan(fleet: Fleet, size: MachineSize, want: Int?) -> Plan {
+// Goes on until there are `want` machines, the next step would pass `max_moves`, or every host is
+// set aside. A step is never cut short, since part of one gains nothing.
+pub fn find_plan(fleet: Fleet, size: MachineSize, want: Int?, max_moves: Positive?) -> Plan {
   var found = Plan(fleet, size), turns = Heap<Turn>()
   movable = movable_guests(fleet.guests)
   var searches = fleet.clusters.map(cluster => Search(cluster, movable, size))
@@ -19,8 +20,13 @@ pub fn find_plan(fleet: Fleet, size: MachineSize, want: Int?) -> Plan {
 
   while turns.pop(goes_before) is some(turn) {
     if want is some(enough) and found.machines >= enough { break }
+    if max_moves is some(most) and found.moves.size == most { break }
     edit search = searches[turn.cluster]
-    search.step(turn.host, edit found) catch broken { panic("a step broke a rule: {broken.name}") }
+    can_go_on = search.step(turn.host, edit found, max_moves) catch broken {
+      panic("a step broke a rule: {broken.name}")
+    }
+
+    if not can_go_on { break }
     if search.next_turn(turn.cluster) is some(next) { turns.push(next, goes_before) }
   }
 
@@ -71,8 +77,9 @@ fn Search.next_turn(self, cluster: Int) -> Turn? {
   best
 }
 
-// Adds a step that makes the source sell more, or else sets it aside.
-fn Search.step(edit self, source: Int, edit found: Plan) {
+// Adds a step that makes the source sell more, or else sets it aside. Returns false if the step
+// would pass `max_moves`. The plan is then unchanged, and the search must be thrown away.
+fn Search.step(edit self, source: Int, edit found: Plan, max_moves: Positive?) -> Bool {
   size = found.size
   var host = copy @vacancies[source].host, tried = List<Proposal>(), touched: List<Int> = [source]
   before = machines_on(host, size)
@@ -90,6 +97,7 @@ fn Search.step(edit self, source: Int, edit found: Plan) {
 
   if machines_on(host, size) > before {
     kept = needed(tried, host, before, found)
+    if max_moves is some(most) and found.moves.size + kept.size > most { return false }
     found.add_step(host.name, kept)
     @movable[source].retain(position => not kept.any(move => move.guest == position))
   } else {
@@ -100,6 +108,8 @@ fn Search.step(edit self, source: Int, edit found: Plan) {
   for at in touched {
     @vacancies[at] = Vacancy(found.hosts[@vacancies[at].host.name].host, size)
   }
+
+  true
 }
 
 // From the last move to the first, drops each without which the host still sells more than

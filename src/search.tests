@@ -2,9 +2,14 @@ import ./helpers { fleet_of }
 
 // Each move is given as its step, its guest, where it goes and the count after it. The size has
 // 8 cores, 8 MiB and 1 GiB.
-fn moves_for(host_rows: [Str], guest_rows: [Str], want: Int? = none) -> List<Text> {
+fn moves_for(
+  host_rows: [Str],
+  guest_rows: [Str],
+  want: Int? = none,
+  max_moves: Positive? = none,
+) -> List<Text> {
   fleet = fleet_of(host_rows, guest_rows)
-  find_plan(fleet, fleet.sizes[0], want).moves
+  find_plan(fleet, fleet.sizes[0], want, max_moves).moves
     .map(move => { "{move.step} {move.guest.guest} {move.to} {move.machines}" })
 }
 
@@ -47,4 +52,12 @@ test "the most stranded host is first, and ties go cluster by cluster" {
 
   guests = ["x,e1,0,2,1,0,", "y,e2,0,1,1,0,", "z,w1,0,2,1,0,"]
   expect moves_for(hosts, guests) == ["1 y e0 1", "2 z w0 2", "3 x e0 3"]
+}
+
+test "a limit ends the plan before a step that doesn't fit, though a later one would" {
+  hosts = ["a,east,8,8,8,0", "b,east,8,8,8,0", "c,east,4,7,7,0"]
+  guests = ["x,a,0,1,1,0,", "y,a,0,1,1,0,", "z,b,0,2,1,0,"]
+  expect moves_for(hosts, guests, max_moves: 1).is_empty()
+  expect moves_for(hosts, guests, max_moves: 2) == ["1 x c 0", "1 y c 1"]
+  expect moves_for(hosts, guests, max_moves: each(3, 4)) == ["1 x c 0", "1 y c 1", "2 z c 2"]
 }
