@@ -705,11 +705,17 @@ test "a plan quotes names in CSV, and sends no control codes in a table" with sc
 }
 
 // Checks a plan's CSV, its tables and its exit code, and returns its rows.
-fn expect_plan_as_modeled(fleet: Model, want: Int?, cluster: Text?) -> List<Text> {
-  expected = fleet.plan(want, cluster)
+fn expect_plan_as_modeled(
+  fleet: Model,
+  want: Int?,
+  cluster: Text?,
+  max_moves: Int? = none,
+) -> List<Text> {
+  expected = fleet.plan(want, cluster, max_moves)
   var command = "moves demo --size b"
   if want is some(count) { command.add(" --want {count}") }
   if cluster is some(name) { command.add(" --cluster {name}") }
+  if max_moves is some(most) { command.add(" --max-moves {most}") }
   exit_code: u8 = if want is some(count) and expected.machines < count { 4 } else { 0 }
 
   as_csv = run_command("{command} --csv")
@@ -744,6 +750,34 @@ test "every plan agrees with a plain model" with scenarios {
   })
 }
 
+test "a plan agrees with the model at every limit, and is the start of the full one"
+    with scenarios {
+  with_demo(() => {
+    var rng = random.new(3), between_steps = 0, inside_steps = 0
+    for _ in 0..200 {
+      fleet = model.draw_crowded(edit rng)
+      want: Int? = if rng.chance(0.3) { 1 + rng.below(8) } else { none }
+      cluster: Text? = if rng.chance(0.2) { fleet.last_cluster() } else { none }
+      write_model(fleet)
+      full = expect_plan_as_modeled(fleet, want, cluster)
+      for most in 1..=full.size + 1 {
+        rows = expect_plan_as_modeled(fleet, want, cluster, most)
+        expect rows.size <= most and rows == full[..rows.size]
+        if most >= full.size {
+          expect rows == full
+        } else if rows.size == most {
+          between_steps += 1
+        } else {
+          inside_steps += 1
+        }
+      }
+    }
+
+    // The limits really do fall both between steps and inside them.
+    expect between_steps >= 30 and inside_steps >= 30
+  })
+}
+
 fn number_in(cell: Str) -> Int { cell.to_int() else panic("the cell holds a number") }
 
 // Writes the moves into guests.csv, and returns what `hosts` then says that each host sells.
@@ -756,9 +790,9 @@ fn sold_after(fleet: Model, moves: [Move]) -> Map<Text, Int> {
 }
 
 // This goes by what's printed, and not by how the moves were chosen. Returns how many there are.
-fn expect_safe_plan(fleet: Model) -> Int {
+fn expect_safe_plan(fleet: Model, options: Str = "") -> Int {
   var done = List<Move>(), sold = sold_after(fleet, [])
-  output = run_command("moves demo --size b --csv").stdout
+  output = run_command("moves demo --size b --csv {options}").stdout
   rows = output.lines()[1..].map(line => line.split(',').list())
   for step in rows.chunks_by(cells => number_in(cells[0])) {
     first = done.size
@@ -793,5 +827,19 @@ test "a plan can stop after any move, harms no host, and has no move to spare" w
     var rng = random.new(2), moves = 0
     for _ in 0..200 { moves += expect_safe_plan(model.draw_crowded(edit rng)) }
     expect moves >= 200
+  })
+}
+
+test "a limited plan is as safe, and each of its steps still gains" with scenarios {
+  with_demo(() => {
+    var rng = random.new(4), moves = 0
+    for _ in 0..200 {
+      most = 1 + rng.below(3)
+      made = expect_safe_plan(model.draw_crowded(edit rng), "--max-moves {most}")
+      expect made <= most
+      moves += made
+    }
+
+    expect moves >= 100
   })
 }

@@ -394,7 +394,7 @@ fn Model.step(self, source: Host, hosts: [Host], moved: [Int]) -> List<Move> {
 // The rows of a plan as CSV, and each size's count before and after it.
 pub data Outcome { rows: List<Text>, machines: Int, pinned: Int, changes: List<Text> }
 
-pub fn Model.plan(self, want: Int?, cluster: Text?) -> Outcome {
+pub fn Model.plan(self, want: Int?, cluster: Text?, max_moves: Int?) -> Outcome {
   listed = @hosts
     .group_by(host => host.cluster)
     .values()
@@ -406,6 +406,7 @@ pub fn Model.plan(self, want: Int?, cluster: Text?) -> Outcome {
     if want is some(enough) and hosts.sum(host => now.sells(host)) >= enough { break }
     source = waiting.sorted_by(host => -now.counts(host, @sizes[0])[5])[0]
     moves = now.step(source, hosts, moved)
+    if max_moves is some(most) and rows.size + moves.size > most { break }
     if moves.is_empty() { waiting.retain(host => host != source) } else { steps += 1 }
     for move in moves {
       now = now.after([move])

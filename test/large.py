@@ -95,6 +95,13 @@ assert seconds < 10 * max(1, host_count / 20_000), seconds
 moves = list(csv.DictReader(io.StringIO(output)))
 assert len({move["guest"] for move in moves}) == len(moves) > host_count
 assert not any(move["from"] in marked or move["to"] in marked for move in moves)
+
+# A limited plan has the full plan's steps, up to the one that holds the first move past the limit.
+for most in (20, len(moves) // 2):
+    limited = subprocess.check_output([*arguments, "--max-moves", str(most)], text=True)
+    expected = [move for move in moves[:most] if move["step"] != moves[most]["step"]]
+    assert list(csv.DictReader(io.StringIO(limited))) == expected, most
+
 with open("fleet/guests.csv") as file:
     header, *lines = file.read().splitlines()
 cells_of = {line.split(",")[0]: line.split(",") for line in lines}
