@@ -3,7 +3,7 @@ import csv
 import unicode
 import ./hosts { Amount, Host, Overcommitted, Percent, Pool, Resource, Socket }
 import ./listing { Listing, are_listed_sizes, has_no_slip_in_case, is_within, listed_in, share }
-import ./names { Name }
+import ./names { Name, plain_spelling }
 import ./rows { BadInput, BadRow, open_rows, rows_in }
 import ./sizes { MachineSize, Positive, splits_evenly }
 import ./spread { Span }
@@ -174,6 +174,10 @@ fn read_roster(files: Files, detail: Detail) -> (Roster, List<Guest>) {
   }
 
   var guests = List<Guest>(), guest_rows = open_rows<GuestRow>("guests.csv", files.guests)
+  if detail == :with_guests {
+    check_pin_heading(guest_rows.column_names()) catch e { fail guest_rows.locate(e) }
+  }
+
   while guest_rows.next() is some(row) {
     invariant guest_rows.text == files.guests, guest_rows.is_in_step()
     invariant roster.follows(Listing { hosts: host_rows.done, guests: guest_rows.done })
@@ -203,6 +207,16 @@ fn read_roster(files: Files, detail: Detail) -> (Roster, List<Guest>) {
   }
 
   (roster, guests)
+}
+
+// A heading such as `Pinned` would otherwise be an extra column, and its guests could move.
+fn check_pin_heading(headings: [Text]) {
+  for at, heading in headings {
+    if heading != "pinned" and unicode.fold_simple(plain_spelling(heading)) == "pinned" {
+      rule = "the heading must be \"pinned\", in lower case and with no hidden characters"
+      fail BadRow { message: "column {at + 1}: {rule}" }
+    }
+  }
 }
 
 fn parse_pin(cell: Str) -> Bool {

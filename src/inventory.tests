@@ -116,6 +116,53 @@ test "a bad pin is reported in row order" {
   expect problem_in(input, :with_guests) == "guests.csv:2: pinned: must be yes, no or empty"
 }
 
+// Has the headings after the usual six, and a guest with `yes` under each.
+fn with_headings(headings: [Str]) -> Files {
+  header = "guest,host,socket,cores,memory_mib,disk_gib,{headings.join(",")}"
+  Files { ..files(), guests: file_of(header, "g,a,0,1,1,1{",yes".repeat(headings.size)}") }
+}
+
+fn bad_heading(column: Int, line: Int = 1) -> Text {
+  rule = `the heading must be "pinned", in lower case and with no hidden characters`
+  "guests.csv:{line}: column {column}: {rule}"
+}
+
+test "a heading that is nearly `pinned` is refused for a plan, and ignored for a report" {
+  heading = each(
+    "Pinned",
+    " PINNED ",
+    "\"pinneD\"",
+    "pinned\u{a0}",
+    "\u{feff}pinned",
+    "pin\u{ad}ned",
+    "pinned\u{b}",
+    "\u{3000}Pinned\u{200b} ",
+  )
+
+  expect problem_in(with_headings([heading]), :with_guests) == bad_heading(7)
+  expect problem_in(with_headings([heading, "pinned"]), :with_guests) == bad_heading(7)
+  expect problem_in(with_headings(["pinned", heading]), :with_guests) == bad_heading(8)
+  expect parse_fleet(with_headings([heading])) == parse_fleet(with_headings(["owner"]))
+}
+
+test "such a heading is refused with no rows, and before a bad row" {
+  header = "Pinned,guest,host,socket,cores,memory_mib,disk_gib"
+  guests = file_of(header, each("", "yes,g,nowhere,0,1,1,1"))
+  expect problem_in(Files { ..files(), guests }, :with_guests) == bad_heading(1)
+  expect problem_in(Files { ..files(), guests: "\n{guests}" }, :with_guests) == bad_heading(1, 2)
+}
+
+test "spaces, quotes and a byte-order mark still leave a heading `pinned`" {
+  expect pins_in(with_headings([each(" pinned\t", "\"pinned\"")])) == [true]
+  input = with_pins(["yes"])
+  expect pins_in(Files { ..input, guests: "\u{feff}{input.guests}" }) == [true]
+}
+
+test "any other heading is an extra column" {
+  heading = each("pin", "unpinned", "pinned?", "pin ned", "pínned", "PİNNED", "", "\u{200b}")
+  expect pins_in(with_headings([heading])) == [false]
+}
+
 test "a host may have several marks, and a mark needs no reason" {
   fleet = parse_fleet(files(mark_rows: "a,\na,bad fan"))
   expect fleet.clusters[0].hosts[0].maintenance == ["", "bad fan"]

@@ -467,9 +467,9 @@ test "every report agrees with a plain model" with scenarios {
 const move_header = "step,guest,cores,memory_mib,cluster,from,to,socket,machines"
 
 // Replaces the demo fleet. Each guest's row ends in a cell for `pinned`.
-fn write_fleet(hosts: [Str], guests: [Str], marks: Str = "") {
+fn write_fleet(hosts: [Str], guests: [Str], marks: Str = "", pin_heading: Str = "pinned") {
   write_file("demo/hosts.csv", "{demo_hosts.lines()[0]}\n{hosts.join("\n")}\n")
-  write_file("demo/guests.csv", "{demo_guests.lines()[0]},pinned\n{guests.join("\n")}\n")
+  write_file("demo/guests.csv", "{demo_guests.lines()[0]},{pin_heading}\n{guests.join("\n")}\n")
   write_file("demo/maintenance.csv", "host,reason\n{marks}")
   sizes = "small,1,2,8192,20\nbig,1,8,32768,100\nwide,2,16,65536,100\n"
   write_file("demo/sizes.csv", "{demo_sizes.lines()[0]}\n{sizes}")
@@ -591,14 +591,18 @@ test "a plan needs a size, and a count and a cluster that make sense" with scena
 }
 
 // The full plan for "big" has steps of 2 moves, 1 move and 1 move.
-fn write_busy_fleet() {
+fn write_busy_fleet(pin_heading: Str = "pinned") {
   hosts = ["e1,east", "e2,east", "e3,east", "e4,east", "w1,west", "w2,west"].map(
     host => "{host},16,65536,500,0"
   )
-  write_fleet(hosts.map(row => row[..]), [
-    "a,e1,0,4,4096,10,", "b,e1,0,2,2048,10,", "c,e2,0,8,8192,10,", "d,e3,0,9,9216,10,yes",
-    "e,e4,0,8,8192,10,", "f,w1,0,7,7168,10,", "g,w2,0,9,9216,10,",
-  ])
+  write_fleet(
+    hosts.map(row => row[..]),
+    [
+      "a,e1,0,4,4096,10,", "b,e1,0,2,2048,10,", "c,e2,0,8,8192,10,", "d,e3,0,9,9216,10,yes",
+      "e,e4,0,8,8192,10,", "f,w1,0,7,7168,10,", "g,w2,0,9,9216,10,",
+    ],
+    pin_heading: pin_heading,
+  )
   write_file("demo/sizes.csv", "{demo_sizes.lines()[0]}\nsmall,1,4,4096,10\nbig,1,16,16384,100\n")
 }
 
@@ -692,6 +696,24 @@ test "an unclear pin stops a plan, in any cluster, but not a report" with scenar
     for command in ["sizes", "clusters", "hosts"] {
       expect run_command("{command} demo").exit_code == 0
     }
+  })
+}
+
+test "a heading `Pinned` stops a plan, but not a report" with scenarios {
+  with_demo(() => {
+    write_busy_fleet("Pinned")
+    rule = `the heading must be "pinned", in lower case and with no hidden characters`
+    for options in ["", "--csv", "--cluster west"] {
+      expect run_command("moves demo --size big {options}")
+        == refused(1, "guests.csv:1: column 7: {rule}")
+    }
+
+    expect run_command("sizes demo --csv") == printed("""
+      size,machines,total,used,reserved,sellable,stranded,fragmentation,memory,disk,policy
+      small,10,96,47,0,40,9,9,0,0,0
+      big,0,96,47,0,0,49,49,0,0,0
+      """)
+    for command in ["clusters", "hosts"] { expect run_command("{command} demo").exit_code == 0 }
   })
 }
 

@@ -16,7 +16,7 @@ pub Name is FromText {
 
 // Drops invisible characters and the spaces at either end, makes non-ASCII spaces ordinary, and
 // joins accents to their letters.
-fn plain_spelling(text: Str) -> Text {
+pub fn plain_spelling(text: Str) -> Text {
   if text.is_ascii() { return unicode.trim(text) }  // Most names need no more.
 
   var visible = ""

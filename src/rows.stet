@@ -74,7 +74,9 @@ pub fn Rows.next<T: csv.Csv + Owned>(edit self) -> T? {
 // Returns the latest row's cell in a column that the file needn't have, or "" if it doesn't.
 pub fn Rows.optional_cell<T>(self, column: Str) -> Text { (@reader.get(column) else "").trim() }
 
-// Says where the latest row is.
+pub fn Rows.column_names<T>(self) -> [Text] { @reader.names }
+
+// Says where the latest row is, or the header if no row has been read.
 pub fn Rows.locate<T>(self, bad: BadRow) -> BadInput {
   BadInput { file: @file, line: @reader.line, message: bad.message }
 }
