@@ -9,6 +9,8 @@ import ./vacancy { Vacancy }
 // Goes on until there are `want` machines, the next step would pass `max_moves`, or every host is
 // set aside. A step is never cut short, since part of one gains nothing.
 pub fn find_plan(fleet: Fleet, size: MachineSize, want: Int?, max_moves: Positive?) -> Plan {
+  claim if max_moves is some(most) { result.moves.size <= most }
+
   var found = Plan(fleet, size), turns = Heap<Turn>()
   movable = movable_guests(fleet.guests)
   var searches = fleet.clusters.map(cluster => Search(cluster, movable, size))
