@@ -34,8 +34,9 @@ All the free cores of a host under maintenance count as policy. A later reason m
 adding memory doesn't always make the cores under "memory" sellable.
 
 ## Making room
-`stranded moves FOLDER --size NAME [--want N] [--cluster NAME] [--csv]` prints a plan, and changes no
-file. The fleet in [demo/crowded/](demo/crowded) has 168 free cores, and no room for a huge machine:
+`stranded moves FOLDER --size NAME [--want N] [--max-moves N] [--cluster NAME] [--csv]` prints a plan,
+and changes no file. The fleet in [demo/crowded/](demo/crowded) has 168 free cores, and no room for a
+huge machine:
 
     The plan has 2 moves. 1 guest is pinned.
 
@@ -66,8 +67,14 @@ socket with the fewest free cores that holds it, the lowest on a tie. The guest 
 service with the fewest free cores on which it fits that way, without using the reserve or costing a
 machine of the size. Ties between hosts go to the one that `hosts` lists first.
 
-The plan ends when every host in service is set aside, or when there are `--want` machines, counting
-those that already fit. N is from 1 to 4,294,967,295.
+The plan ends when every host in service is set aside, when there are `--want` machines, counting
+those that already fit, or at `--max-moves`, whichever comes first. Each N is from 1 to 4,294,967,295.
+
+`--max-moves 20` fits a plan to a window with time for 20 migrations. Its rows are the first rows of the
+full plan, and its counts describe just those. Moves that are tried and undone use up nothing. **A step
+is taken whole or not at all,** since part of one gains nothing, so the plan ends before the first step
+that would pass the limit. It may then have fewer moves than allowed: with `--max-moves 1`, the plan
+above has none. Reaching the limit is no failure, unless the plan falls short of `--want`.
 
 ## Input
 A fleet is a folder with four CSV files, like [demo/](demo). Each needs its header, even if it has no
@@ -92,7 +99,9 @@ The folder may be a link, but a file in it can't be a link to somewhere outside 
   in `db-1,w1,0+1,8+8,32768+32768,500`. One that names a socket twice, as in `0+0`, is charged for
   both parts there, and for its disk once.
 - guests.csv may have a column `pinned`, holding `yes`, `no` or nothing. `moves` refuses any other
-  value, and the other commands ignore the column.
+  value, and the other commands ignore the column. `moves` also refuses a heading that differs from
+  `pinned` only in case, invisible characters or unusual spaces around it, such as `Pinned`. Any other
+  heading, such as `pin`, is an extra column, so it pins nothing.
 - Names that differ only in invisible characters, in the kind of space, in spaces around them or in how
   an accent was typed are the same name.
 - Two hosts, or two clusters, that differ only in case (by Unicode's simple case folding) are refused.
@@ -131,6 +140,8 @@ Proved for every host and size (src/rules.stet has the definitions):
 - The ranking has every cluster with its totals, never puts one with less to sell above one with
   more, and breaks ties by name.
 
+Proved for every plan (src/search.stet): it never has more moves than `--max-moves`.
+
 Checked on every run, as each step joins a plan, by checks that are proved to ensure the following
 (src/plan.stet and src/safety.stet). A step that failed one would end the run with no plan printed.
 - No guest moves twice or leaves its cluster, no pinned guest moves, and no host under maintenance
@@ -151,12 +162,16 @@ that a run finishes, and an overflow is checked at run time. These are only test
   opening lines and notes, and printing each number in its column.
 - The search for a plan: that it chooses the hosts, guests and sockets described above, keeps a guest's
   parts together or apart, stops when it should, and never proposes a step that fails a check.
+- That a limited plan is the start of the full one, and has as many of its steps as fit.
 
 All three reports, as tables and as CSV, are compared with a plain model that tries every placement,
 on 170 small fleets. The built program is tested on 20,000 hosts. A report on 200,000 hosts,
 1.9 million guests and 8 sizes took 2 to 5 seconds and 300 MB.
 
 Plans are compared with the same model on 400 small fleets, and 200 more plans are replayed through
-`hosts` a move at a time. A full plan for 20,000 hosts in clusters of 100 took about a second with
-290,000 guests, and 3 to 6 seconds and about 800 MB at most with 1.2 to 1.6 million. Time grows with
-the size of a cluster: the same 20,000 hosts and 290,000 guests in one cluster took about a minute.
+`hosts` a move at a time. Another 200 fleets are planned at every limit and compared with the model and
+the full plan, and 200 limited plans are replayed.
+
+A full plan for 20,000 hosts in clusters of 100 took about a second with 290,000 guests, and 3 to 6
+seconds and about 800 MB at most with 1.2 to 1.6 million. Time grows with the size of a cluster: the
+same 20,000 hosts and 290,000 guests in one cluster took about a minute.
