@@ -120,21 +120,24 @@ Proved for any four files that are accepted (src/listing.stet and src/rows.stet 
 - Each listed host is in exactly one cluster, the one that its row names, with the sockets, disk and
   reserve of that row. There are no other hosts, and the sizes are exactly those listed.
 - Each guest is charged once, to the host and the sockets that it names. Each mark reaches its host.
-- No cell or heading holds a line break, so no row has swallowed another. No file stops inside a row.
+- No cell or heading holds a line break, so no row has swallowed another. No file stops inside a row,
+  though one may still have lost whole rows.
 - No row is passed over unless it's blank. No host, guest or size is listed twice, no guest or mark
   names a host or a socket that isn't there, and no guests exceed their host.
 - No two hosts, and no two clusters, differ only in case.
 
 Proved for every host and size (src/rules.stet has the definitions):
 - Used, reserved, sellable and stranded cores add up exactly to the total, and none is negative.
-- The machines that a host is said to sell fit it all at once: there is a layout in which each is on
-  as many different sockets as its size says, with its memory beside its cores, and the disk holds
-  them all. No layout has more machines and keeps the reserve.
+- The machines that a host is said to sell can all be placed on it at once. Each gets as many different
+  sockets as its size says, memory on those same sockets, and its disk.
+- No room is hidden: however they were placed, a host in service couldn't sell one machine more and
+  keep its reserve.
 - A host under maintenance sells nothing. A host that sells anything still has its reserve of each
   resource that the size uses. That is counted over the whole host, so the reserved cores and memory
   may be on different sockets.
-- Each stranded core gets the first reason that applies, judged by the best possible layout. Memory,
-  disk or the reserve is blamed only where it stops a machine that the earlier reasons allow.
+- On a host in service, each stranded core gets the first reason that applies, with the machines placed
+  as well as they can be. Memory, disk or the reserve is blamed only where it stops a machine that the
+  earlier reasons allow. Under maintenance, every free core counts as policy.
 - Every column of a total is the sum of what each host has alone, for one size. Free space on
   different hosts is never combined.
 - The ranking has every cluster with its totals, never puts one with less to sell above one with
@@ -142,24 +145,27 @@ Proved for every host and size (src/rules.stet has the definitions):
 
 Proved for every plan (src/search.stet): it never has more moves than `--max-moves`.
 
-Checked on every run, as each step joins a plan, by checks that are proved to ensure the following
-(src/plan.stet and src/safety.stet). A step that failed one would end the run with no plan printed.
+Checked on every run, for each step of a plan (src/plan.stet and src/safety.stet). It's proved that a
+step that passes the checks keeps these rules. One that failed would end the run with no plan printed.
 - No guest moves twice or leaves its cluster, no pinned guest moves, and no host under maintenance
   gives or takes one.
 - A guest fits its new host and sockets, and that host still has its reserve of each resource that
   the guest uses. No move costs any host a machine of the size.
-- After each move, every host is as the files would describe it with the moves so far written into
-  guests.csv, and the move's count is the sum of what those hosts can sell.
-- Each step makes its host sell more, and no other. With any one of the step's guests back on it, that
-  host would sell no more than before the step.
+- You can stop after any move: its count of machines is what the hosts can sell with the moves so far
+  written into guests.csv.
+- Each step makes the host that its guests leave sell more, and changes no other host's count.
+- Every move is needed: without it, its step would gain nothing.
 
 The proofs start from rows, as the csv library reads them, and stop at the counts. They don't show
 that a run finishes, and an overflow is checked at run time. These are only tested:
-- Before the rows: opening the right files, checking headers, turning cells such as `32+32` into
-  numbers, reading `pinned`, and reducing a name to its plain spelling.
+- Before the rows: reading the options, such as `--max-moves`, opening the right files, checking
+  headers, and turning cells such as `32+32` into numbers.
+- Which guests are pinned, and which spellings are the same name. The rules above take both as given,
+  so a guest whose pin wasn't read can move, and a host under two spellings can count twice.
 - That valid input is accepted, and the message and exit code for input that isn't.
 - After the counts: which hosts and sizes a command reports on, the order of clusters in `hosts`, the
-  opening lines and notes, and printing each number in its column.
+  opening lines and notes, a plan's step numbers and its table of sizes before and after, and printing
+  each number in its column.
 - The search for a plan: that it chooses the hosts, guests and sockets described above, keeps a guest's
   parts together or apart, stops when it should, and never proposes a step that fails a check.
 - That a limited plan is the start of the full one, and has as many of its steps as fit.
