@@ -27,6 +27,7 @@
 14. Every move is needed: without it, its step would gain nothing.
 15. A plan never has more moves than `--max-moves`.
 16. A limited plan's rows are the first rows of the plan without the limit, unchanged.
+17. A report or a plan never mixes the files of two folders.
 
 ## Other rules
 - The reserve is a percentage of each whole host, wherever it's left on the sockets. So after the sales,
@@ -39,6 +40,7 @@
 - An overcommitted host is refused. An operator who overcommits lists the cores that may be handed out.
 - A file that links outside the fleet's folder, or isn't UTF-8, gives 2, even if it's so because it was
   cut inside a character. A closed pipe gives 141.
+- All four files are opened before any is read, so a missing one is reported before one that isn't UTF-8.
 - A lone CR is a line break, so it's refused in a quoted cell too.
 - A size that needs no disk can be sold on a host whose disk is full or short of its reserve.
 - A maintenance mark has no dates: it applies as long as it is in the file. A host may have several.

@@ -110,10 +110,26 @@ The folder may be a link, but a file in it can't be a link to somewhere outside 
   they can still double a host or split a cluster with no warning.
 - A size takes equal parts of its cores and memory from exactly `sockets` different sockets of one host.
 
+### Publishing an export
+Write each export into a new folder. When all four files are complete, switch a link to it in one step:
+
+    ln -s export-0107 next && mv -T next current
+
+If the folder, or a link on the way to it, is switched or renamed during a run, the command answers for
+the old folder or for the new one. If that happens just as it opens the files, it may instead print
+nothing and give exit code 2, so run it again.
+
+**Files that are rewritten or replaced one by one within a folder can't be known to belong together,**
+so a run may mix old and new ones with no warning. Never write into a folder that is published, or that
+a run may still be reading. Let the user who runs `stranded` list the folder, too: one that can't be
+listed is checked only by its name, which three renames in the moment of opening could get past.
+
+### Exit codes
 The exit code is 1 for input that is malformed or contradicts itself (the message names the file and
-line), 2 for a wrong command line or a file that can't be read as UTF-8 text, and 3 if the report
-can't be written. It's 4 if a plan falls short of `--want`: the plan is still printed, and standard
-error says how many machines it reaches. A closed pipe, as with `| head`, ends it quietly with 141.
+line), 2 for a wrong command line, a file that can't be read as UTF-8 text or a fleet that is being
+replaced, and 3 if the report can't be written. It's 4 if a plan falls short of `--want`: the plan is
+still printed, and standard error says how many machines it reaches. A closed pipe, as with `| head`,
+ends it quietly with 141.
 
 ## What is proved, and what is tested
 Proved for any four files that are accepted (src/listing.stet and src/rows.stet have the definitions):
@@ -160,6 +176,8 @@ The proofs start from rows, as the csv library reads them, and stop at the count
 that a run finishes, and an overflow is checked at run time. These are only tested:
 - Before the rows: reading the options, such as `--max-moves`, opening the right files, checking
   headers, and turning cells such as `32+32` into numbers.
+- That the four files come from one folder. Every command is run with two exports swapped before each
+  of its file operations, and swapped back before each later one.
 - Which guests are pinned, and which spellings are the same name. The rules above take both as given,
   so a guest whose pin wasn't read can move, and a host under two spellings can count twice.
 - That valid input is accepted, and the message and exit code for input that isn't.

@@ -2,12 +2,13 @@
 import cli
 import io
 import system
-import ./inventory { Files, Fleet, UnknownName }
+import ./inventory { Fleet, UnknownName }
 import ./names { Name }
 import ./report { View }
 import ./rows { BadInput }
 import ./search
 import ./sizes { Positive }
+import ./snapshot
 
 // Reports how much of a fleet's free capacity can be sold, and why the rest is stranded.
 // FOLDER holds hosts.csv, guests.csv, maintenance.csv and sizes.csv.
@@ -49,17 +50,8 @@ MoveOptions is cli.Cli {
   cluster as "--cluster NAME"
 }
 
-fn read_files(folder: Path) -> Files {
-  Files {
-    hosts: io.read_text("{folder}/hosts.csv"),
-    guests: io.read_text("{folder}/guests.csv"),
-    maintenance: io.read_text("{folder}/maintenance.csv"),
-    sizes: io.read_text("{folder}/sizes.csv"),
-  }
-}
-
 fn read_fleet(folder: Path, size: Name? = none, cluster: Name? = none) -> Fleet {
-  var fleet = inventory.parse_fleet(read_files(folder))
+  var fleet = inventory.parse_fleet(snapshot.read_files(folder))
   if size is some(name) { fleet.keep_only_size(name) }
   if cluster is some(name) { fleet.keep_only_cluster(name) }
   fleet
@@ -67,7 +59,7 @@ fn read_fleet(folder: Path, size: Name? = none, cluster: Name? = none) -> Fleet 
 
 // The fleet keeps every size, since room for one can cost another.
 fn prepare_plan(folder: Path, options: MoveOptions) -> (Fleet, View) {
-  var fleet = inventory.parse_fleet(read_files(folder), :with_guests)
+  var fleet = inventory.parse_fleet(snapshot.read_files(folder), :with_guests)
   size = fleet.size_named(options.size)
   if options.cluster is some(name) { fleet.keep_only_cluster(name) }
   plan = search.find_plan(fleet, size, options.want, options.max_moves)

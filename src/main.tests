@@ -2,6 +2,7 @@
 import file_details
 import random { Rng }
 import sim
+import system
 import tasks
 import server/scenarios { CommandResult, run_command, write_file }
 import ./model { Model, Move }
@@ -113,6 +114,7 @@ fn swap_before_operation(count: Int) {
 test "a run answers for one export or for none, whenever they are swapped" with scenarios {
   way = each(Publishing.all)
   command = "{each("sizes", "clusters", "hosts", "moves --size large")} {way.folder}"
+  is_listable = each(true, false)
   with_demo(() => {
     write_exports(way.old_folder, way.new_folder)
     if way is :link | :link_above {
@@ -123,6 +125,12 @@ test "a run answers for one export or for none, whenever they are swapped" with 
       file_details.make_symlink("a/guests.csv", "guests.csv")
       file_details.make_symlink("a/maintenance.csv", "maintenance.csv")
       file_details.make_symlink("a/sizes.csv", "sizes.csv")
+    }
+
+    if not is_listable {
+      for folder in [way.old_folder, way.new_folder] {
+        file_details.chmod(system.any_path(folder), 0o111)
+      }
     }
 
     before = run_command(command)

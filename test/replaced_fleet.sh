@@ -53,3 +53,9 @@ if [ $code -ne 0 ] || ! cmp output from_a; then
   echo "with a slow pipe, it exited with $code: $(cat errors)"
   exit 1
 fi
+
+# The links in /dev/fd lead to a folder's files, though the folder can't be opened through them.
+if [ -d /proc/self/fd ]; then
+  make_fleets
+  "$PROGRAM" hosts /dev/fd/7 --size large 7< a | cmp - from_a || exit 1
+fi
