@@ -840,6 +840,39 @@ test "a heading `Pinned` stops a plan, but not a report" with scenarios {
   })
 }
 
+test "a control character after `pinned` doesn't let a pinned guest move" with scenarios {
+  with_demo(() => {
+    write_busy_fleet("pinned\u{7f}")
+    rule = `the heading must be "pinned", in lower case and with no hidden characters`
+    expect run_command("moves demo --size big --csv")
+      == refused(1, "guests.csv:1: column 7: {rule}")
+  })
+}
+
+test "a control character doesn't let a marked host be listed again, and sold" with scenarios {
+  with_demo(() => {
+    for name in ["e3\u{7f}", "e\u{1f}3\u{7f}"] {
+      write_file("demo/hosts.csv", "{demo_hosts}{name},east,32+32,131072+131072,2000,10\n")
+      expect_always_refused(`hosts.csv:9: host "e3" is listed twice`)
+    }
+  })
+}
+
+test "a tab or another control character doesn't split a cluster" with scenarios {
+  with_demo(() => {
+    hosts = ["e1,us east", "e2,us\teast", "e3\u{7f},us east\u{80}", "w1,west"].map(
+      host => "{host},16,65536,500,0"
+    )
+    write_fleet(hosts.map(row => row[..]), ["a,e\u{1}2,0,4,4096,10,"], marks: "e3,firmware\n")
+    write_file("demo/sizes.csv", "{demo_sizes.lines()[0]}\nsmall,1,4,4096,10\n")
+    expect run_command("clusters demo --size small --csv") == printed("""
+      size,rank,cluster,machines,total,used,reserved,sellable,stranded,fragmentation,memory,disk,policy
+      small,1,us east,7,48,4,0,28,16,0,0,0,16
+      small,2,west,4,16,0,0,16,0,0,0,0,0
+      """)
+  })
+}
+
 test "a plan quotes names in CSV, and sends no control codes in a table" with scenarios {
   with_demo(() => {
     write_fleet(["a,east,8,32768,1000,0", "b,east,2,32768,1000,0"], ["\"g,\u{1b}\",a,0,2,1,1,"])
