@@ -73,3 +73,12 @@ pub fn SmallHost.host(self) -> Host {
 pub fn SmallSize.machine_size(self) -> MachineSize {
   size_of(@cores * @sockets, @memory * @sockets, @disk, @sockets)
 }
+
+// Every control character. Those that Unicode counts as white space are listed by hand.
+pub const control_spaces: List<Text> = ["\t", "\n", "\u{b}", "\u{c}", "\r", "\u{85}"]
+
+pub const unseen_controls: List<Text> = List
+  .filled_by(0xa0, code => code)
+  .filter(code => code <= 0x1f or code >= 0x7f)
+  .map(code => "{Char(u8(code))}")
+  .filter(control => not control_spaces.has(control))

@@ -1,3 +1,4 @@
+import ./helpers { unseen_controls }
 import ./room
 
 fn files(
@@ -143,6 +144,15 @@ test "a heading that is nearly `pinned` is refused for a plan, and ignored for a
   expect problem_in(with_headings([heading, "pinned"]), :with_guests) == bad_heading(7)
   expect problem_in(with_headings(["pinned", heading]), :with_guests) == bad_heading(8)
   expect parse_fleet(with_headings([heading])) == parse_fleet(with_headings(["owner"]))
+}
+
+test "no invisible control character, anywhere in `pinned`, makes it an extra column" {
+  for control in unseen_controls {
+    for at in 0..=6 {
+      heading = "{"pinned"[..at]}{control}{"pinned"[at..]}"
+      expect problem_in(with_headings([heading]), :with_guests) == bad_heading(7)
+    }
+  }
 }
 
 test "such a heading is refused with no rows, and before a bad row" {

@@ -290,9 +290,23 @@ test "a no-break space doesn't let a marked host be listed again, and sold" with
   })
 }
 
-const spaces: List<Text> = [" ", "\u{a0}", "\u{2003}", "\u{202f}", "\u{3000}"]
+const spaces: List<Text> = [
+  " ",
+  "\u{a0}",
+  "\u{2003}",
+  "\u{202f}",
+  "\u{3000}",
+  "\t",
+  "\u{b}",
+  "\u{c}",
+  "\u{85}",
+]
 
 const invisibles: List<Text> = [
+  "\u{1}",
+  "\u{1f}",
+  "\u{7f}",
+  "\u{9f}",
   "\u{ad}",
   "\u{200b}",
   "\u{200e}",
