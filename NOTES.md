@@ -28,6 +28,7 @@
 15. A plan never has more moves than `--max-moves`.
 16. A limited plan's rows are the first rows of the plan without the limit, unchanged.
 17. A report or a plan never mixes the files of two folders.
+18. An invisible character never doubles a host, splits a cluster or unpins a guest.
 
 ## Other rules
 - The reserve is a percentage of each whole host, wherever it's left on the sockets. So after the sales,
@@ -47,8 +48,8 @@
 - Clusters that tie are ranked by name, in byte order. Hosts are listed cluster by cluster, and both
   they and the sizes keep the order of their files.
 - A name, in a file or on the command line, is read in its plain spelling:
-  invisible characters and any spaces around it are dropped, a no-break or other Unicode space inside
-  it becomes an ordinary one, and accents are joined to their letters (NFC).
+  invisible characters and any spaces around it are dropped, any kind of space inside it becomes an
+  ordinary one, and accents are joined to their letters (NFC).
 - Case is compared on plain spellings, a letter at a time. So `ß` and `ss` are different names, and so
   are `İ` and `i`. A host and a cluster may have the same name, in any case.
 - Around any other cell, or a heading, only ASCII spaces are dropped.
@@ -59,7 +60,7 @@
 - With `--cluster`, the opening count of free cores covers only that cluster. So do a plan's count of
   pinned guests and its counts of each size, but a bad `pinned` cell is refused in any cluster.
 - CSV output has no opening lines, and holds names in their plain spelling, with nothing escaped for
-  a spreadsheet or a terminal.
+  a spreadsheet. A mark's reason isn't a name, so in CSV it keeps its control characters.
 - `pinned` is exactly `yes`, `no` or nothing, so `Yes` is refused by `moves`. Pinned guests on a host
   under maintenance are counted too.
 - `moves` refuses a heading of guests.csv that is `pinned` only in its plain spelling and ignoring case.

@@ -103,7 +103,8 @@ The folder may be a link, but a file in it can't be a link to somewhere outside 
   `pinned` only in case, invisible characters or unusual spaces around it, such as `Pinned`. Any other
   heading, such as `pin`, is an extra column, so it pins nothing.
 - Names that differ only in invisible characters, in the kind of space, in spaces around them or in how
-  an accent was typed are the same name.
+  an accent was typed are the same name. A control character that Unicode counts as white space, such as
+  a tab, is a kind of space. Every other one (U+0000 to U+001F and U+007F to U+009F) is invisible.
 - Two hosts, or two clusters, that differ only in case (by Unicode's simple case folding) are refused.
   Guests and sizes may differ that way. A guest, a mark, `--cluster` and `--size` need the exact case.
   Look-alike letters of different alphabets, such as a Latin and a Cyrillic `e`, stay different, so

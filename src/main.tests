@@ -257,10 +257,11 @@ test "one cluster's hosts can be shown, with their notes" with scenarios {
   })
 }
 
-test "names can't send control codes to the terminal" with scenarios {
+test "names and reasons can't send control codes to the terminal" with scenarios {
   with_demo(() => {
     write_file("demo/sizes.csv", "{demo_sizes}a\u{1b}[2J,1,1,1,1\n")
     write_file("demo/hosts.csv", "{demo_hosts}h\u{1b}[2J,c\u{1b}[2J,1,1,1,0\n")
+    write_file("demo/maintenance.csv", "host,reason\ne3,fan\u{1b}[2J\n")
     for command in [
       "sizes demo",
       "clusters demo",
@@ -887,12 +888,11 @@ test "a tab or another control character doesn't split a cluster" with scenarios
   })
 }
 
-test "a plan quotes names in CSV, and sends no control codes in a table" with scenarios {
+test "a plan quotes names in CSV, and sends no control codes" with scenarios {
   with_demo(() => {
-    write_fleet(["a,east,8,32768,1000,0", "b,east,2,32768,1000,0"], ["\"g,\u{1b}\",a,0,2,1,1,"])
-    expect run_command("moves demo --size big --csv")
-      == planned(["1,\"g,\u{1b}\",2,1,east,a,b,0,1"])
-    expect run_command("moves demo --size big").stdout.contains("g,\u{fffd}")
+    write_fleet(["a,east,8,32768,1000,0", "b,east,2,32768,1000,0"], ["\"g,\u{1b}x\",a,0,2,1,1,"])
+    expect run_command("moves demo --size big --csv") == planned([`1,"g,x",2,1,east,a,b,0,1`])
+    expect run_command("moves demo --size big").stdout.contains(" g,x ")
   })
 }
 

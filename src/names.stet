@@ -14,16 +14,19 @@ pub Name is FromText {
   fn read(text: Str) -> Name? { Name.of(plain_spelling(text)) }
 }
 
-// Drops invisible characters and the spaces at either end, makes non-ASCII spaces ordinary, and
-// joins accents to their letters.
+// Drops invisible characters and the spaces at either end, makes every kind of space ordinary, and
+// joins accents to their letters. A control character that isn't a space is invisible.
 pub fn plain_spelling(text: Str) -> Text {
-  if text.is_ascii() { return unicode.trim(text) }  // Most names need no more.
+  if text.bytes.all(byte => byte is ' '..='~') { return text.trim() }  // Most names need no more.
 
   var visible = ""
   for letter in text.chars {
-    if unicode.is_default_ignorable(letter) { continue }
-    visible.push_char(if letter.is_space() and Int(letter) > 127 { ' ' } else { letter })
+    if letter.is_space() {
+      visible.push(' ')
+    } else if unicode.category(letter) != :control and not unicode.is_default_ignorable(letter) {
+      visible.push_char(letter)
+    }
   }
 
-  unicode.nfc(unicode.trim(visible))
+  unicode.nfc(visible.trim())
 }
