@@ -764,6 +764,23 @@ test "a plan ends at its limit or at what's wanted, whichever comes first" with 
   })
 }
 
+fn limit_line(moves: Str) -> Text {
+  "stranded: --max-moves ended the plan: the next step needs {moves}\n"
+}
+
+test "a plan says that its limit ended it, even if it used every move" with scenarios {
+  with_demo(() => {
+    write_busy_fleet()
+    expect run_command("moves demo --size big --max-moves 1 --csv")
+      == CommandResult { ..planned([]), stderr: limit_line("2 moves") }
+    expect run_command("moves demo --size big --max-moves 2 --want 2 --csv") == CommandResult {
+      exit_code: 4,
+      stdout: planned(["1,a,4,4096,east,e1,e3,0,0", "1,b,2,2048,east,e1,e3,0,1"]).stdout,
+      stderr: limit_line("1 move") + "stranded: the plan reaches only 1 machine, of the 2 wanted\n",
+    }
+  })
+}
+
 test "a limited plan's counts describe the moves that are printed" with scenarios {
   with_demo(() => {
     write_busy_fleet()
