@@ -913,7 +913,7 @@ test "a plan quotes names in CSV, and sends no control codes" with scenarios {
   })
 }
 
-// Checks a plan's CSV, its tables and its exit code, and returns its rows.
+// Checks a plan's CSV, its tables, its messages and its exit code, and returns its rows.
 fn expect_plan_as_modeled(
   fleet: Model,
   want: Int?,
@@ -926,15 +926,24 @@ fn expect_plan_as_modeled(
   if cluster is some(name) { command.add(" --cluster {name}") }
   if max_moves is some(most) { command.add(" --max-moves {most}") }
   exit_code: u8 = if want is some(count) and expected.machines < count { 4 } else { 0 }
+  var messages = ""
+  if fleet.step_left_out(want, cluster, max_moves) is some(moves) {
+    messages.add(limit_line(if moves == 1 { "1 move" } else { "{moves} moves" }))
+  }
+
+  if want is some(count) and exit_code == 4 {
+    machines = if expected.machines == 1 { "1 machine" } else { "{expected.machines} machines" }
+    messages.add("stranded: the plan reaches only {machines}, of the {count} wanted\n")
+  }
 
   as_csv = run_command("{command} --csv")
   expect as_csv.exit_code == exit_code
   expect as_csv.stdout == planned(expected.rows.map(row => row[..])).stdout
-  expect as_csv.stderr.contains("only {expected.machines} machine") == (exit_code == 4)
+  expect as_csv.stderr == messages
 
   as_tables = run_command(command)
   lines = as_tables.stdout.lines().map(line => line.words().list().join(","))
-  expect as_tables.exit_code == exit_code
+  expect as_tables.exit_code == exit_code and as_tables.stderr == messages
   expect lines[0].starts_with("The,plan,has,{expected.rows.size},move")
   expect lines[0].contains(".,{expected.pinned},guest")
   expect lines[4..lines.size - 5] == expected.rows

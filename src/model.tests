@@ -431,6 +431,13 @@ pub fn Model.plan(self, want: Int?, cluster: Text?, max_moves: Int?) -> Outcome 
   }
 }
 
+// The length of the first step that the plan has without its limit, and lacks with it.
+pub fn Model.step_left_out(self, want: Int?, cluster: Text?, max_moves: Int?) -> Int? {
+  steps = @plan(want, cluster, none).rows.map(row => "{row.cut(',').0}")
+  first = try steps.get(try max_moves)
+  steps.count(step => step == first)
+}
+
 pub fn Model.last_cluster(self) -> Text { @hosts[@hosts.size - 1].cluster }
 
 // The guest isn't pinned, and goes from one host in service to another of the same cluster.

@@ -96,11 +96,15 @@ moves = list(csv.DictReader(io.StringIO(output)))
 assert len({move["guest"] for move in moves}) == len(moves) > host_count
 assert not any(move["from"] in marked or move["to"] in marked for move in moves)
 
-# A limited plan has the full plan's steps, up to the one that holds the first move past the limit.
+# A limited plan has the full plan's steps, up to the one that holds the first move past the limit,
+# and says how long that one is.
 for most in (20, len(moves) // 2):
-    limited = subprocess.check_output([*arguments, "--max-moves", str(most)], text=True)
+    limited = subprocess.run([*arguments, "--max-moves", str(most)], check=True, capture_output=True, text=True)
     expected = [move for move in moves[:most] if move["step"] != moves[most]["step"]]
-    assert list(csv.DictReader(io.StringIO(limited))) == expected, most
+    assert list(csv.DictReader(io.StringIO(limited.stdout))) == expected, most
+    left_out = sum(move["step"] == moves[most]["step"] for move in moves)
+    needs = "1 move" if left_out == 1 else f"{left_out} moves"
+    assert limited.stderr == f"stranded: --max-moves ended the plan: the next step needs {needs}\n", most
 
 with open("fleet/guests.csv") as file:
     header, *lines = file.read().splitlines()
