@@ -1,9 +1,7 @@
 # Notes
 
 ## Open questions about the spec
-- **Should `--max-moves` ever cut a step short?** The ticket ends a plan "when it has used up its N
-  moves", but part of a step gains nothing, and rule 14 says that every move is needed. So here the plan
-  ends before the first step that doesn't fit whole. It may then have fewer than N moves, or none.
+None.
 
 ## Rules that must always hold
 1. For any one size, a host's used, reserved, sellable and stranded cores add up exactly to its
@@ -29,6 +27,7 @@
 16. A limited plan's rows are the first rows of the plan without the limit, unchanged.
 17. A report or a plan never mixes the files of two folders.
 18. An invisible character never doubles a host, splits a cluster or unpins a guest.
+19. The limit is reported exactly when it left a step out.
 
 ## Other rules
 - The reserve is a percentage of each whole host, wherever it's left on the sockets. So after the sales,
@@ -70,3 +69,5 @@
 - A plan takes hosts with no stranded cores too, last. A host that has gained may be taken again.
 - A step is never cut short, so a plan may pass `--want`, or stop below `--max-moves`. Without `--want`,
   a plan never gives 4, and a plan that can't be written gives 3 even if it also falls short.
+- The line about `--max-moves` comes after the plan, even one that can't be written. A closed pipe ends
+  the run before it.

@@ -76,6 +76,11 @@ is taken whole or not at all,** since part of one gains nothing, so the plan end
 that would pass the limit. It may then have fewer moves than allowed: with `--max-moves 1`, the plan
 above has none. Reaching the limit is no failure, unless the plan falls short of `--want`.
 
+Whenever the plan would have more moves without the limit, standard error gives the length of the first
+step that was left out, before any message about `--want`:
+
+    stranded: --max-moves ended the plan: the next step needs 2 moves
+
 ## Input
 A fleet is a folder with four CSV files, like [demo/](demo). Each needs its header, even if it has no
 rows. Columns may be in any order, and extra ones are ignored. Numbers are whole, up to 4,294,967,295.
@@ -160,7 +165,8 @@ Proved for every host and size (src/rules.stet has the definitions):
 - The ranking has every cluster with its totals, never puts one with less to sell above one with
   more, and breaks ties by name.
 
-Proved for every plan (src/search.stet): it never has more moves than `--max-moves`.
+Proved for every plan (src/search.stet): it never has more moves than `--max-moves`. If the search notes
+that a step was left out, there is a limit, that many more moves would pass it, and `--want` isn't met.
 
 Checked on every run, for each step of a plan (src/plan.stet and src/safety.stet). It's proved that a
 step that passes the checks keeps these rules. One that failed would end the run with no plan printed.
@@ -187,7 +193,8 @@ that a run finishes, and an overflow is checked at run time. These are only test
   each number in its column.
 - The search for a plan: that it chooses the hosts, guests and sockets described above, keeps a guest's
   parts together or apart, stops when it should, and never proposes a step that fails a check.
-- That a limited plan is the start of the full one, and has as many of its steps as fit.
+- That a limited plan is the start of the full one, and has as many of its steps as fit. That the line
+  about the limit is printed just when the full plan is longer, with the length of its next step.
 
 All three reports, as tables and as CSV, are compared with a plain model that tries every placement,
 on 170 small fleets. The built program is tested on 20,000 hosts. A report on 200,000 hosts,

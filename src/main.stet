@@ -80,6 +80,13 @@ fn report_error(exit_code: u8, message: Str) -> u8 {
   io.report(exit_code, "stranded: {system.unquoted_line(message)}")
 }
 
+fn report_limit(view: View) {
+  if view is :moves(plan) and plan.left_out is some(count) {
+    noun = if count == 1 { "move" } else { "moves" }
+    io.print_error("stranded: --max-moves ended the plan: the next step needs {count} {noun}")
+  }
+}
+
 fn main() -> u8 {
   options = cli.read<Options>("stranded") catch e { return cli.report(e) }
   (fleet, view) = prepare(options.command) catch e {
@@ -97,9 +104,11 @@ fn main() -> u8 {
       report.write_tables(fleet, view, add)
     }
   }) catch e {
+    report_limit(view)
     return report_error(3, "the output is incomplete: {e}")
   }
 
+  report_limit(view)
   if options.command is :moves(_, asked)
       and asked.want is some(want)
       and view is :moves(plan)

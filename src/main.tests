@@ -754,12 +754,15 @@ test "a plan ends at its limit or at what's wanted, whichever comes first" with 
 
     expect run_command(command).stdout == "{three.stdout}3,c,8,8192,east,e2,e4,0,3\n"
     expect run_command("{command} --max-moves 4294967295") == run_command(command)
-    expect run_command("{command} --max-moves 3") == three
+    expect run_command("{command} --max-moves 3")
+      == CommandResult { ..three, stderr: limit_line("1 move") }
     expect run_command("{command} --max-moves 4294967295 --want 2") == three
     expect run_command("{command} --max-moves 3 --want 2") == three
     expect run_command("{command} --max-moves 3 --want 3") == CommandResult {
-      ..refused(4, "the plan reaches only 2 machines, of the 3 wanted"),
+      exit_code: 4,
       stdout: three.stdout,
+      stderr: limit_line("1 move")
+        + "stranded: the plan reaches only 2 machines, of the 3 wanted\n",
     }
   })
 }
@@ -784,29 +787,34 @@ test "a plan says that its limit ended it, even if it used every move" with scen
 test "a limited plan's counts describe the moves that are printed" with scenarios {
   with_demo(() => {
     write_busy_fleet()
-    expect run_command("moves demo --size big --max-moves 2") == printed("""
-      The plan has 2 moves. 1 guest is pinned.
+    outcome = run_command("moves demo --size big --max-moves 2")
+    expect (outcome.exit_code, outcome.stderr) == (0, limit_line("1 move"))
+    expect outcome.stdout
+      == printed("""
+        The plan has 2 moves. 1 guest is pinned.
 
-      big: 16 cores and 16384 MiB on 1 socket, with 100 GiB of disk
-      step  guest  cores  memory_mib  cluster  from  to  socket  machines
-      1     a          4        4096  east     e1    e3  0              0
-      1     b          2        2048  east     e1    e3  0              1
+        big: 16 cores and 16384 MiB on 1 socket, with 100 GiB of disk
+        step  guest  cores  memory_mib  cluster  from  to  socket  machines
+        1     a          4        4096  east     e1    e3  0              0
+        1     b          2        2048  east     e1    e3  0              1
 
-      Machines for sale. Sizes are alternatives for the same cores, so don't add them.
-      size   before  after
-      small      10     11
-      big         0      1
-      """)
+        Machines for sale. Sizes are alternatives for the same cores, so don't add them.
+        size   before  after
+        small      10     11
+        big         0      1
+        """).stdout
   })
 }
 
 test "a limit never leaves a move that gains nothing" with scenarios {
   with_demo(() => {
     write_busy_fleet()
-    expect run_command("moves demo --size big --max-moves 1 --csv") == planned([])
+    expect run_command("moves demo --size big --max-moves 1 --csv")
+      == CommandResult { ..planned([]), stderr: limit_line("2 moves") }
     short = run_command("moves demo --size big --max-moves 1 --want 1")
     expect short.exit_code == 4
-    expect short.stderr == "stranded: the plan reaches only 0 machines, of the 1 wanted\n"
+    expect short.stderr
+      == limit_line("2 moves") + "stranded: the plan reaches only 0 machines, of the 1 wanted\n"
     expect short.stdout.starts_with("The plan has 0 moves.")
     expect short.stdout.ends_with("small      10     10\nbig         0      0\n")
   })

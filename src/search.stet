@@ -7,9 +7,17 @@ import ./sizes { MachineSize, Positive }
 import ./vacancy { Vacancy }
 
 // Goes on until there are `want` machines, the next step would pass `max_moves`, or every host is
-// set aside. A step is never cut short, since part of one gains nothing.
+// set aside. A step is never cut short, since part of one gains nothing. The next step is looked
+// for even when no move is left, to learn whether it's the limit that ends the plan.
 pub fn find_plan(fleet: Fleet, size: MachineSize, want: Int?, max_moves: Positive?) -> Plan {
   claim if max_moves is some(most) { result.moves.size <= most }
+
+  // The limit is blamed only for a step that wouldn't fit, in a plan that is short of `want`.
+  claim if result.left_out is some(moves) {
+    max_moves is some(most) and result.moves.size + moves > most
+  }
+
+  claim if result.left_out is not none and want is some(enough) { result.machines < enough }
 
   var found = Plan(fleet, size), turns = Heap<Turn>()
   movable = movable_guests(fleet.guests)
@@ -22,13 +30,12 @@ pub fn find_plan(fleet: Fleet, size: MachineSize, want: Int?, max_moves: Positiv
 
   while turns.pop(goes_before) is some(turn) {
     if want is some(enough) and found.machines >= enough { break }
-    if max_moves is some(most) and found.moves.size == most { break }
     edit search = searches[turn.cluster]
-    can_go_on = search.step(turn.host, edit found, max_moves) catch broken {
+    search.step(turn.host, edit found, max_moves) catch broken {
       panic("a step broke a rule: {broken.name}")
     }
 
-    if not can_go_on { break }
+    if found.left_out is not none { break }
     if search.next_turn(turn.cluster) is some(next) { turns.push(next, goes_before) }
   }
 
@@ -79,9 +86,9 @@ fn Search.next_turn(self, cluster: Int) -> Turn? {
   best
 }
 
-// Adds a step that makes the source sell more, or else sets it aside. Returns false if the step
-// would pass `max_moves`. The plan is then unchanged, and the search must be thrown away.
-fn Search.step(edit self, source: Int, edit found: Plan, max_moves: Positive?) -> Bool {
+// Adds a step that makes the source sell more, or else sets it aside. A step that would pass
+// `max_moves` is only noted in the plan's `left_out`, and the search must then be thrown away.
+fn Search.step(edit self, source: Int, edit found: Plan, max_moves: Positive?) {
   size = found.size
   var host = copy @vacancies[source].host, tried = List<Proposal>(), touched: List<Int> = [source]
   before = machines_on(host, size)
@@ -99,7 +106,11 @@ fn Search.step(edit self, source: Int, edit found: Plan, max_moves: Positive?) -
 
   if machines_on(host, size) > before {
     kept = needed(tried, host, before, found)
-    if max_moves is some(most) and found.moves.size + kept.size > most { return false }
+    if max_moves is some(most) and found.moves.size + kept.size > most {
+      found.left_out = kept.size
+      return
+    }
+
     found.add_step(host.name, kept)
     @movable[source].retain(position => not kept.any(move => move.guest == position))
   } else {
@@ -110,8 +121,6 @@ fn Search.step(edit self, source: Int, edit found: Plan, max_moves: Positive?) -
   for at in touched {
     @vacancies[at] = Vacancy(found.hosts[@vacancies[at].host.name].host, size)
   }
-
-  true
 }
 
 // From the last move to the first, drops each without which the host still sells more than

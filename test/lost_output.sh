@@ -22,3 +22,14 @@ for command in sizes clusters hosts "sizes --csv" "clusters --csv" "hosts --csv"
     exit 1
   fi
 done
+
+# A limit that ended the plan is still reported.
+echo i,a,4,4,4,0 >> fleet/hosts.csv
+printf 'f,h,0,1,1,1\ng,h,0,1,1,1\n' >> fleet/guests.csv
+echo whole,1,8,8,1 >> fleet/sizes.csv
+"$PROGRAM" moves fleet --size whole --max-moves 1 > /dev/full 2> errors
+code=$?
+if [ $code -ne 3 ] || ! grep -q 'the next step needs 2 moves$' errors; then
+  echo "a limited plan exited with $code: $(cat errors)"
+  exit 1
+fi
