@@ -837,6 +837,28 @@ test "moves that are tried and undone use up none of the limit" with scenarios {
   })
 }
 
+test "an option that is given twice is refused by name, even with the same value" with scenarios {
+  with_demo(() => {
+    for (command, option) in [
+      ("moves demo --size huge --max-moves 1 --max-moves 5", "--max-moves"),
+      ("moves demo --max-moves=1 --size huge --max-moves 1", "--max-moves"),
+      ("moves demo --size huge --want 1 --want 1", "--want"),
+      ("moves demo --size huge --size large", "--size"),
+      ("moves demo --size huge --cluster west --cluster west", "--cluster"),
+      ("hosts demo --cluster east --cluster west", "--cluster"),
+      ("hosts --size huge demo --size huge", "--size"),
+      ("clusters demo --size huge --size=large", "--size"),
+      ("sizes demo --csv --csv", "--csv"),
+      ("--csv sizes demo --csv", "--csv"),
+      ("--csv --csv moves demo --size huge", "--csv"),
+    ] {
+      outcome = run_command(command)
+      expect (outcome.exit_code, outcome.stdout) == (2, "")
+      expect outcome.stderr.contains("{option} was given twice")
+    }
+  })
+}
+
 test "the help names the limit, and so does the message for a bad one" with scenarios {
   with_demo(() => {
     expect run_command("--help").stdout.contains("--max-moves")
