@@ -41,6 +41,7 @@ None.
 - A file that links outside the fleet's folder, or isn't UTF-8, gives 2, even if it's so because it was
   cut inside a character. A closed pipe gives 141.
 - All four files are opened before any is read, so a missing one is reported before one that isn't UTF-8.
+- `--help` prints the help as soon as it's reached, so it isn't refused for being given twice.
 - A lone CR is a line break, so it's refused in a quoted cell too.
 - A size that needs no disk can be sold on a host whose disk is full or short of its reserve.
 - A maintenance mark has no dates: it applies as long as it is in the file. A host may have several.

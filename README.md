@@ -10,7 +10,8 @@ machines, and why the rest can't. It also plans the moves of guests that would m
     tmp/stranded hosts demo --csv                 # any report can be CSV
     tmp/stranded moves demo/crowded --size huge   # plan the moves that make room for a size
 
-`clusters` and `hosts` print a table for each size, unless `--size` picks one. The first report is:
+`clusters` and `hosts` print a table for each size, unless `--size` picks one. No option may be given
+twice. The first report is:
 
     Free cores: 364 of 512, on 7 hosts.
     Sizes are alternatives for the same cores, so don't add them. Counts after "machines" are cores.

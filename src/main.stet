@@ -50,6 +50,19 @@ MoveOptions is cli.Cli {
   cluster as "--cluster NAME"
 }
 
+fn read_options() -> Options {
+  options = cli.read<Options>("stranded", reject_repeats: true)
+
+  // `reject_repeats` lets a flag be repeated. After `--`, a word is a folder's name.
+  words = Env.args()
+  flags_end = words.find_where(word => word == "--") else words.size
+  if words[..flags_end].count(word => word == "--csv") > 1 {
+    fail cli.invalid("stranded", "--csv was given twice")
+  }
+
+  options
+}
+
 fn read_fleet(folder: Path, size: Name? = none, cluster: Name? = none) -> Fleet {
   var fleet = inventory.parse_fleet(snapshot.read_files(folder))
   if size is some(name) { fleet.keep_only_size(name) }
@@ -88,7 +101,7 @@ fn report_limit(view: View) {
 }
 
 fn main() -> u8 {
-  options = cli.read<Options>("stranded") catch e { return cli.report(e) }
+  options = read_options() catch e { return cli.report(e) }
   (fleet, view) = prepare(options.command) catch e {
     return match e {
       BadInput(bad) => report_error(1, bad.describe())

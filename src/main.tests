@@ -859,6 +859,16 @@ test "an option that is given twice is refused by name, even with the same value
   })
 }
 
+test "a folder or a name that is spelled like an option doesn't repeat it" with scenarios {
+  with_demo(() => {
+    write_file("demo/sizes.csv", "{demo_sizes}--csv,1,1,1,1\n")
+    expected = run_command("hosts demo --csv --size=--csv")
+    expect expected.exit_code == 0
+    io.rename("demo", "--csv")
+    expect run_command("hosts --csv --size=--csv -- --csv") == expected
+  })
+}
+
 test "the help names the limit, and so does the message for a bad one" with scenarios {
   with_demo(() => {
     expect run_command("--help").stdout.contains("--max-moves")
