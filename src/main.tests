@@ -912,6 +912,45 @@ test "a heading `Pinned` stops a plan, but not a report" with scenarios {
   })
 }
 
+const two_columns = "two columns have the same name"
+
+test "extra columns with the same heading stop no command" with scenarios {
+  with_demo(() => {
+    expected = run_command("sizes demo")
+    for header in ["host,reason,note,note", "host, reason, , "] {
+      write_file("demo/maintenance.csv", "{header}\ne3,firmware update,a,b\n")
+      expect run_command("sizes demo") == expected
+    }
+  })
+}
+
+test "two columns `pinned` stop a plan, but not a report" with scenarios {
+  with_demo(() => {
+    write_busy_fleet()
+    write_file(
+      "demo/hosts.csv",
+      """
+        note,host,cluster,cores,note,memory_mib,disk_gib,reserve_percent
+        x,e1,east,16,y,65536,500,0
+        x,e2,east,16,y,65536,500,0
+
+        """,
+    )
+    write_file(
+      "demo/guests.csv",
+      "{demo_guests.lines()[0]},pinned,pinned\na,e1,0,4,4096,10,no,yes\n",
+    )
+    write_file("demo/maintenance.csv", "host, reason, , \ne2,firmware,a,b\n")
+    expect run_command("sizes demo --csv") == printed("""
+      size,machines,total,used,reserved,sellable,stranded,fragmentation,memory,disk,policy
+      small,3,32,4,0,12,16,0,0,0,16
+      big,0,32,4,0,0,28,12,0,0,16
+      """)
+    for command in ["clusters", "hosts"] { expect run_command("{command} demo").exit_code == 0 }
+    expect run_command("moves demo --size big --csv") == refused(1, "guests.csv:1: {two_columns}")
+  })
+}
+
 test "a control character after `pinned` doesn't let a pinned guest move" with scenarios {
   with_demo(() => {
     write_busy_fleet("pinned\u{7f}")
