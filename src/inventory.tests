@@ -173,6 +173,112 @@ test "any other heading is an extra column" {
   expect pins_in(with_headings([heading])) == [false]
 }
 
+// A heading that no file's rows need, as it may be written.
+table Extra | written: Str {
+  note      | "note"
+  padded    | " note\t"
+  quoted    | `"note"`
+  comma     | `"a,""b"""`
+  accented  | "\u{feff}é"
+  empty     | ""
+  space     | " "
+}
+
+// Each extra column goes in at a place that its number picks.
+fn with_extras(text: Str, extras: [(u8, Extra)]) -> Text {
+  var wider = ""
+  for number, line in text.lines() {
+    var cells = line.split(',').map(cell => "{cell}")
+    for (place, extra) in extras {
+      cells.insert(Int(place) % (cells.size + 1), if number == 0 { extra.written } else { "1" })
+    }
+
+    wider.add("{cells.join(",")}\n")
+  }
+
+  wider
+}
+
+// What may come above a header, and end each line.
+table Layout | above: Str       | ending: Str {
+  plain      | ""               | "\n"
+  marked     | "\u{feff}"       | "\r\n"
+  spaced     | "\u{feff}\r\n\n" | "\n"
+}
+
+fn laid_out(input: Files, layout: Layout, extras: [(u8, Extra)]) -> Files {
+  texts = [input.hosts, input.guests, input.maintenance, input.sizes].map(
+    text => layout.above + with_extras(text, extras).replace("\n", layout.ending)
+  )
+  Files { hosts: texts[0], guests: texts[1], maintenance: texts[2], sizes: texts[3] }
+}
+
+test "extra columns change no fleet and no problem, whatever their headings" (
+  extras: List<(u8, Extra)>,
+  layout: Layout,
+) {
+  detail = each(Detail.all)
+  good = Files { ..with_pins(["yes", "no"]), maintenance: "host,reason\na,fan\n" }
+  expect parse_fleet(laid_out(good, layout, extras), detail) == parse_fleet(good, detail)
+
+  for bad in [
+    files("a,east,1,1,1,0\na,west,1,1,1,0"),
+    files(size_rows: "s,1,0,1,1"),
+    files(guest_rows: "g,a,0,1,1,1,1"),
+    files(mark_rows: "a,\"\na,\""),
+    Files { ..good, maintenance: "host,why\n" },
+  ] {
+    expect problem_in(laid_out(bad, layout, extras), detail)
+      == problem_in(laid_out(bad, layout, []), detail)
+  }
+}
+
+// Repeats one of the file's columns, after two extra ones.
+fn with_repeat(text: Str, column: Int) -> Text {
+  lines = text.lines()
+  var wider = "{lines[0]},note,note, {lines[0].split(',').list()[column]}\n"
+  for line in lines[1..] { wider.add("{line},,,{line.split(',').list()[column]}\n") }
+  wider
+}
+
+test "a column that is read is refused if it's there twice" {
+  detail = each(Detail.all)
+  input = files(guest_rows: each("", "g,a,0,1,1,1"))
+  twice = "1: two columns have the same name"
+  for column in 0..6 {
+    expect problem_in(Files { ..input, hosts: with_repeat(input.hosts, column) }, detail)
+      == "hosts.csv:{twice}"
+    expect problem_in(Files { ..input, guests: with_repeat(input.guests, column) }, detail)
+      == "guests.csv:{twice}"
+  }
+
+  for column in 0..2 {
+    maintenance = with_repeat(input.maintenance, column)
+    expect problem_in(Files { ..input, maintenance }, detail) == "maintenance.csv:{twice}"
+  }
+
+  for column in 0..5 {
+    expect problem_in(Files { ..input, sizes: with_repeat(input.sizes, column) }, detail)
+      == "sizes.csv:{twice}"
+  }
+}
+
+test "a repeated `pinned`, or a heading like it, is refused only for a plan" {
+  for (headings, problem) in [
+    ("pinned, pinned", "guests.csv:1: two columns have the same name"),
+    ("note,note,Pinned,Pinned", bad_heading(9)),
+  ] {
+    input = with_headings(headings.split(',').list())
+    expect problem_in(input, :with_guests) == problem
+    expect problem_in(input) == "accepted"
+  }
+
+  expect problem_in(
+    Files { ..files(), maintenance: "host,reason,pinned,pinned,cores,cores\n" },
+    :with_guests,
+  ) == "accepted"
+}
+
 test "a host may have several marks, and a mark needs no reason" {
   fleet = parse_fleet(files(mark_rows: "a,\na,bad fan"))
   expect fleet.clusters[0].hosts[0].maintenance == ["", "bad fan"]
