@@ -84,7 +84,8 @@ step that was left out, before any message about `--want`:
 
 ## Input
 A fleet is a folder with four CSV files, like [demo/](demo). Each needs its header, even if it has no
-rows. Columns may be in any order, and extra ones are ignored. Numbers are whole, up to 4,294,967,295.
+rows. Columns may be in any order, and extra ones are ignored, even if they share a heading. A column that
+the command reads is refused if it appears twice. Numbers are whole, up to 4,294,967,295.
 The folder may be a link, but a file in it can't be a link to somewhere outside it.
 
 | File | Columns | Example |
@@ -105,9 +106,9 @@ The folder may be a link, but a file in it can't be a link to somewhere outside 
   in `db-1,w1,0+1,8+8,32768+32768,500`. One that names a socket twice, as in `0+0`, is charged for
   both parts there, and for its disk once.
 - guests.csv may have a column `pinned`, holding `yes`, `no` or nothing. `moves` refuses any other
-  value, and the other commands ignore the column. `moves` also refuses a heading that differs from
-  `pinned` only in case, invisible characters or unusual spaces around it, such as `Pinned`. Any other
-  heading, such as `pin`, is an extra column, so it pins nothing.
+  value, or a second such column, and the other commands ignore them. `moves` also refuses a heading
+  that differs from `pinned` only in case, invisible characters or unusual spaces around it, such as
+  `Pinned`. Any other heading, such as `pin`, is an extra column, so it pins nothing.
 - Names that differ only in invisible characters, in the kind of space, in spaces around them or in how
   an accent was typed are the same name. A control character that Unicode counts as white space, such as
   a tab, is a kind of space. Every other one (U+0000 to U+001F and U+007F to U+009F) is invisible.
@@ -184,6 +185,8 @@ The proofs start from rows, as the csv library reads them, and stop at the count
 that a run finishes, and an overflow is checked at run time. These are only tested:
 - Before the rows: reading the options, such as `--max-moves`, opening the right files, checking
   headers, and turning cells such as `32+32` into numbers.
+- That emptying a repeated extra heading, which is done first, leaves the rest of the header as it was.
+  It's proved to keep the text above and below that line.
 - That the four files come from one folder. Every command is run with two exports swapped before each
   of its file operations, and swapped back before each later one.
 - Which guests are pinned, and which spellings are the same name. The rules above take both as given,

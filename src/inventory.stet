@@ -21,23 +21,34 @@ pub data Fleet { clusters: List<Cluster>, sizes: List<MachineSize>, guests: List
 // The reports need only what's used on each host, so they keep no guests and ignore `pinned`.
 pub type Detail = hosts_only | with_guests
 
-pub fn parse_fleet(files: Files, detail: Detail = :hosts_only) -> Fleet {
+pub fn parse_fleet(take files: Files, detail: Detail = :hosts_only) -> Fleet {
+  spec tidy = (old files).without_repeated_extras(detail)
+
   // Files that contradict each other never give a fleet.
-  claim if succeeds { listed_in(files).is_consistent() }
-  claim if succeeds { has_no_slip_in_case(listed_in(files).hosts) }
+  claim if succeeds { listed_in(tidy).is_consistent() }
+  claim if succeeds { has_no_slip_in_case(listed_in(tidy).hosts) }
 
   // The fleet has each listed host once, with its guests and its marks, and each listed size.
-  claim if succeeds { listed_in(files).is_grouped_as(result.clusters) }
-  claim if succeeds {
-    are_listed_sizes(result.sizes, rows_in<SizeRow>(files.sizes))
-  }
+  claim if succeeds { listed_in(tidy).is_grouped_as(result.clusters) }
+  claim if succeeds { are_listed_sizes(result.sizes, rows_in<SizeRow>(tidy.sizes)) }
 
   claim if succeeds and detail == :with_guests {
-    result.guests.map(guest => guest.row) == listed_in(files).guests
+    result.guests.map(guest => guest.row) == listed_in(tidy).guests
   }
 
-  (roster, guests) = read_roster(files, detail)
-  Fleet { clusters: into_clusters(roster), sizes: parse_sizes(files.sizes), guests }
+  texts = files.without_repeated_extras(detail)
+  (roster, guests) = read_roster(texts, detail)
+  Fleet { clusters: into_clusters(roster), sizes: parse_sizes(texts.sizes), guests }
+}
+
+fn Files.without_repeated_extras(take self, detail: Detail) -> Files {
+  pins: List<Text> = if detail == :with_guests { ["pinned"] } else { [] }
+  Files {
+    hosts: rows.without_repeated_extras<HostRow>(@hosts),
+    guests: rows.without_repeated_extras<GuestRow>(@guests, pins),
+    maintenance: rows.without_repeated_extras<MarkRow>(@maintenance),
+    sizes: rows.without_repeated_extras<SizeRow>(@sizes),
+  }
 }
 
 // `kind` is what was asked for, such as "size".

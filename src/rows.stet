@@ -41,6 +41,37 @@ pub fn open_rows<T: csv.Csv + Owned>(file: Str, text: Str) -> Rows<T> {
   Rows<T> { file, reader, text }
 }
 
+// The csv library refuses any repeated heading but an empty one. So this empties each repeat of a
+// heading that is neither T's nor in `also_read`. Anything else that's wrong is left for
+// `open_rows`.
+pub fn without_repeated_extras<T: csv.Csv>(take text: Text, also_read: [Text] = []) -> Text {
+  // Nothing above or below the header's line changes.
+  claim result.starts_with((old text)[..header_span(old text).0])
+  claim result.ends_with((old text)[header_span(old text).1..])
+
+  (from, to) = header_span(text)
+  [header] = (csv.rows(text[..to], ',') catch _ { return text }) else return text
+  needed = csv.column_names<T>() + also_read
+  var seen = Set<Text>(), kept = List<Text>()
+  for heading in header {
+    kept.push(if seen.add(heading.trim()) or needed.has(heading.trim()) { heading } else { "" })
+  }
+
+  if kept == header { return text }
+  var line = ""
+  csv.add_exact_row(edit line, kept, ',', :lf)
+  text[..from] + line.trim_suffix("\n") + text[to..]
+}
+
+// Where the first line that isn't empty starts and ends, without a byte-order mark or its ending.
+fn header_span(text: Str) -> (Int, Int) {
+  claim 0 <= result.0 <= result.1 <= text.size
+  claim every at in result.0..result.1 { text[at] != '\n' }
+
+  from = text.bytes.skip(if text.starts_with("\u{feff}") { 3 } else { 0 }, line_breaks)
+  (from, from + (text.bytes[from..].find_in(line_breaks) else text.size - from))
+}
+
 // Returns each row once and in order, and then none. A malformed row is never passed over.
 pub fn Rows.next<T: csv.Csv + Owned>(edit self) -> T? {
   claim if succeeds {
