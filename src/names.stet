@@ -23,10 +23,12 @@ pub fn plain_spelling(text: Str) -> Text {
   for letter in text.chars {
     if letter.is_space() {
       visible.push(' ')
-    } else if unicode.category(letter) != :control and not unicode.is_default_ignorable(letter) {
+    } else if not is_control(letter) and not unicode.is_default_ignorable(letter) {
       visible.push_char(letter)
     }
   }
 
   unicode.nfc(visible.trim())
 }
+
+fn is_control(letter: Char) -> Bool { letter is '\u{0}'..='\u{1f}' | '\u{7f}'..='\u{9f}' }
