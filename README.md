@@ -167,8 +167,8 @@ Proved for every host and size (src/rules.stet has the definitions):
 - The ranking has every cluster with its totals, never puts one with less to sell above one with
   more, and breaks ties by name.
 
-Proved for every plan (src/search.stet): it never has more moves than `--max-moves`. If the search notes
-that a step was left out, there is a limit, that many more moves would pass it, and `--want` isn't met.
+Proved for every plan (src/search.stet): it never has more moves than `--max-moves`. The limit is blamed
+only for a number of moves that wouldn't fit, and never once `--want` is met.
 
 Checked on every run, for each step of a plan (src/plan.stet and src/safety.stet). It's proved that a
 step that passes the checks keeps these rules. One that failed would end the run with no plan printed.
