@@ -112,6 +112,7 @@ fn swap_before_operation(count: Int) {
 }
 
 test "a run answers for one export or for none, whenever they are swapped" with scenarios {
+  set_time_limit(120s)
   way = each(Publishing.all)
   command = "{each("sizes", "clusters", "hosts", "moves --size large")} {way.folder}"
   is_listable = each(true, false)
