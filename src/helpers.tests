@@ -1,5 +1,5 @@
 import ./hosts { Amount, Host, Percent, Pool, Socket }
-import ./inventory { Files, Fleet }
+import ./inventory { Files }
 import ./sizes { MachineSize, Positive }
 import ./spread { Span }
 
@@ -22,17 +22,26 @@ pub fn size_of(
   MachineSize { name: "size", cores, memory, disk, sockets }
 }
 
-// Returns a fleet with its guests, whose rows end in a cell for `pinned`. Its one size has 8 cores,
-// 8 MiB of memory and 1 GiB of disk.
-pub fn fleet_of(host_rows: [Str], guest_rows: [Str], marked: [Str] = []) -> Fleet {
-  files = Files {
-    hosts: "host,cluster,cores,memory_mib,disk_gib,reserve_percent\n{host_rows.join("\n")}\n",
-    guests: "guest,host,socket,cores,memory_mib,disk_gib,pinned\n{guest_rows.join("\n")}\n",
-    maintenance: "host,reason\n" + marked.map(host => "{host},\n").join(""),
-    sizes: "size,sockets,cores,memory_mib,disk_gib\nbig,1,8,8,1\n",
+// Returns the four files of a fleet with these rows. `extra` has any further headings of
+// guests.csv, such as "pinned".
+pub fn files_of(
+  hosts: [Str] = ["a,east,8+4,64+32,100,10"],
+  guests: [Str] = [],
+  marks: [Str] = [],
+  sizes: [Str] = ["big,1,8,8,1"],
+  extra: Str? = none,
+) -> Files {
+  more = if extra is some(headings) { ",{headings}" } else { "" }
+  Files {
+    hosts: file_of("host,cluster,cores,memory_mib,disk_gib,reserve_percent", hosts),
+    guests: file_of("guest,host,socket,cores,memory_mib,disk_gib{more}", guests),
+    maintenance: file_of("host,reason", marks),
+    sizes: file_of("size,sockets,cores,memory_mib,disk_gib", sizes),
   }
+}
 
-  inventory.parse_fleet(files, :with_guests) catch e { panic("a test's fleet is valid") }
+pub fn file_of(header: Str, rows: [Str]) -> Text {
+  "{header}\n" + rows.map(row => "{row}\n").join("")
 }
 
 pub type Few = Int where 0 <= it <= 9

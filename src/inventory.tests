@@ -1,23 +1,5 @@
-import ./helpers { unseen_controls }
+import ./helpers { file_of, files_of, unseen_controls }
 import ./room
-
-fn files(
-  host_rows: Str = "a,east,8+4,64+32,100,10",
-  size_rows: Str = "small,1,2,8,10",
-  guest_rows: Str = "",
-  mark_rows: Str = "",
-) -> Files {
-  Files {
-    hosts: file_of("host,cluster,cores,memory_mib,disk_gib,reserve_percent", host_rows),
-    guests: file_of("guest,host,socket,cores,memory_mib,disk_gib", guest_rows),
-    maintenance: file_of("host,reason", mark_rows),
-    sizes: file_of("size,sockets,cores,memory_mib,disk_gib", size_rows),
-  }
-}
-
-fn file_of(header: Str, rows: Str) -> Text {
-  if rows.is_empty() { "{header}\n" } else { "{header}\n{rows}\n" }
-}
 
 fn problem_in(input: Files, detail: Detail = :hosts_only) -> Text {
   _ = parse_fleet(input, detail) catch e { return "{e.file}:{e.line else 0}: {e.message}" }
@@ -25,7 +7,7 @@ fn problem_in(input: Files, detail: Detail = :hosts_only) -> Text {
 }
 
 test "a host and a size are read" {
-  fleet = parse_fleet(files())
+  fleet = parse_fleet(files_of(sizes: ["small,1,2,8,10"]))
   host = fleet.clusters[0].hosts[0]
   expect host.sockets.map(socket => (socket.cores.total, socket.memory.total)) == [(8, 64), (4, 32)]
   expect (host.disk.total, host.reserve_percent) == (100, 10)
@@ -33,69 +15,71 @@ test "a host and a size are read" {
 }
 
 test "a cluster's hosts needn't be listed together" {
-  fleet = parse_fleet(files("c,west,1,1,1,0\nb,east,1,1,1,0\na,west,1,1,1,0"))
+  fleet = parse_fleet(files_of(["c,west,1,1,1,0", "b,east,1,1,1,0", "a,west,1,1,1,0"]))
   expect fleet.clusters.map(
     cluster => "{cluster.name} {cluster.hosts.map(host => Text(host.name)).join("")}"
   ) == ["west ca", "east b"]
 }
 
 test "bad hosts are refused" {
-  expect problem_in(files("a,east,1,1,1,0\na,west,1,1,1,0"))
+  expect problem_in(files_of(["a,east,1,1,1,0", "a,west,1,1,1,0"]))
     == `hosts.csv:3: host "a" is listed twice`
-  expect problem_in(files("a,east,8+8,64,1,0"))
+  expect problem_in(files_of(["a,east,8+8,64,1,0"]))
     == "hosts.csv:2: cores and memory_mib must each have one number for every socket"
-  expect problem_in(files("a,east,1,1,1,101")) == "hosts.csv:2: reserve_percent: must be 0 to 100"
-  expect problem_in(files("a,east,{each("8+", "+8", "-1", "1.5", "4294967296", "2x8")},1,1,0"))
+  expect problem_in(files_of(["a,east,1,1,1,101"]))
+    == "hosts.csv:2: reserve_percent: must be 0 to 100"
+  expect problem_in(files_of(["a,east,{each("8+", "+8", "-1", "1.5", "4294967296", "2x8")},1,1,0"]))
     == "hosts.csv:2: cores: must be whole numbers from 0 to 4294967295, joined by +"
 }
 
 test "bad sizes are refused" {
-  expect problem_in(files(size_rows: "")) == "sizes.csv:0: no size is on sale"
-  expect problem_in(files(size_rows: "s,1,1,1,1\ns,1,2,2,2"))
+  expect problem_in(files_of(sizes: [])) == "sizes.csv:0: no size is on sale"
+  expect problem_in(files_of(sizes: ["s,1,1,1,1", "s,1,2,2,2"]))
     == `sizes.csv:3: size "s" is listed twice`
-  expect problem_in(files(size_rows: "s,1,0,1,1")) == "sizes.csv:2: cores: must be 1 to 4294967295"
-  expect problem_in(files(size_rows: each("s,2,3,4,1", "s,2,4,3,1", "s,2,1,4,1")))
+  expect problem_in(files_of(sizes: ["s,1,0,1,1"])) == "sizes.csv:2: cores: must be 1 to 4294967295"
+  expect problem_in(files_of(sizes: [each("s,2,3,4,1", "s,2,4,3,1", "s,2,1,4,1")]))
     == "sizes.csv:2: cores and memory_mib must divide evenly over 2 sockets"
 }
 
 test "guests use the sockets that they name" {
-  fleet = parse_fleet(files(guest_rows: "g1,a,0,2,8,10\ng2,a,1+0,4+1,30+5,20"))
+  fleet = parse_fleet(files_of(guests: ["g1,a,0,2,8,10", "g2,a,1+0,4+1,30+5,20"]))
   host = fleet.clusters[0].hosts[0]
   expect host.sockets.map(socket => (socket.cores.used, socket.memory.used)) == [(3, 13), (4, 30)]
   expect host.disk.used == 30
 }
 
 test "a guest that names a socket twice is charged for both parts" {
-  host = parse_fleet(files(guest_rows: "g,a,0+0,2+3,8+16,10")).clusters[0].hosts[0]
+  host = parse_fleet(files_of(guests: ["g,a,0+0,2+3,8+16,10"])).clusters[0].hosts[0]
   expect host.sockets.map(socket => (socket.cores.used, socket.memory.used)) == [(5, 24), (0, 0)]
   expect host.disk.used == 10
-  expect guest_problem("g,a,1+1,3+2,1+1,1")
+  expect guest_problem(["g,a,1+1,3+2,1+1,1"])
     == `guests.csv:2: guest "g" uses 2 cores, but socket 1 of host "a" has only 1 left`
 }
 
-fn guest_problem(guest_rows: Str) -> Text { problem_in(files(guest_rows: guest_rows)) }
+fn guest_problem(guests: [Str]) -> Text { problem_in(files_of(guests: guests)) }
 
 test "bad guests are refused" {
-  expect guest_problem("g,a,0,1,1,1\ng,a,1,1,1,1") == `guests.csv:3: guest "g" is listed twice`
-  expect guest_problem("g,b,0,1,1,1") == `guests.csv:2: host "b" isn't in hosts.csv`
-  expect guest_problem("g,a,2,1,1,1") == `guests.csv:2: host "a" has no socket 2 (the first is 0)`
-  expect guest_problem(each("g,a,0+1,2,1+1,1", "g,a,0+1,1+1,2,1", "g,a,0,1+1,1+1,1"))
+  expect guest_problem(["g,a,0,1,1,1", "g,a,1,1,1,1"]) == `guests.csv:3: guest "g" is listed twice`
+  expect guest_problem(["g,b,0,1,1,1"]) == `guests.csv:2: host "b" isn't in hosts.csv`
+  expect guest_problem(["g,a,2,1,1,1"]) == `guests.csv:2: host "a" has no socket 2 (the first is 0)`
+  expect guest_problem([each("g,a,0+1,2,1+1,1", "g,a,0+1,1+1,2,1", "g,a,0,1+1,1+1,1")])
     == "guests.csv:2: cores and memory_mib must each have one number for every socket"
 }
 
 test "guests that exceed a socket or a disk are refused" {
-  expect guest_problem("g,a,1,3,1,1\nh,a,1,2,1,1")
+  expect guest_problem(["g,a,1,3,1,1", "h,a,1,2,1,1"])
     == `guests.csv:3: guest "h" uses 2 cores, but socket 1 of host "a" has only 1 left`
-  expect guest_problem("g,a,1,1,33,1")
+  expect guest_problem(["g,a,1,1,33,1"])
     == `guests.csv:2: guest "g" uses 33 MiB of memory, but socket 1 of host "a" has only 32 left`
-  expect guest_problem("g,a,1,1,1,101")
+  expect guest_problem(["g,a,1,1,1,101"])
     == `guests.csv:2: guest "g" uses 101 GiB of disk, but host "a" has only 100 left`
 }
 
-// Has a guest for each cell of the column `pinned`.
+// Has a guest for each cell of the column `pinned`, which comes first.
 fn with_pins(cells: [Str]) -> Files {
-  rows = List.filled_by(cells.size, at => "{cells[at]},g{at},a,0,1,1,1").join("\n")
-  Files { ..files(), guests: file_of("pinned,guest,host,socket,cores,memory_mib,disk_gib", rows) }
+  rows = List.filled_by(cells.size, at => "{cells[at]},g{at},a,0,1,1,1")
+  header = "pinned,guest,host,socket,cores,memory_mib,disk_gib"
+  Files { ..files_of(), guests: file_of(header, rows.map(row => row[..])) }
 }
 
 fn pins_in(input: Files) -> List<Bool> {
@@ -103,7 +87,7 @@ fn pins_in(input: Files) -> List<Bool> {
 }
 
 expect pins_in(with_pins(["yes", "no", "", " yes ", " "])) == [true, false, false, true, false]
-expect pins_in(files(guest_rows: "g,a,0,1,1,1")) == [false]
+expect pins_in(files_of(guests: ["g,a,0,1,1,1"])) == [false]
 
 test "any other pin is refused for a plan, and ignored for a report" {
   input = with_pins(["no", each("true", "Yes", "y", "1", "yes\u{a0}")])
@@ -119,8 +103,7 @@ test "a bad pin is reported in row order" {
 
 // Has the headings after the usual six, and a guest with `yes` under each.
 fn with_headings(headings: [Str]) -> Files {
-  header = "guest,host,socket,cores,memory_mib,disk_gib,{headings.join(",")}"
-  Files { ..files(), guests: file_of(header, "g,a,0,1,1,1{",yes".repeat(headings.size)}") }
+  files_of(guests: ["g,a,0,1,1,1{",yes".repeat(headings.size)}"], extra: headings.join(","))
 }
 
 fn bad_heading(column: Int, line: Int = 1) -> Text {
@@ -157,9 +140,9 @@ test "no invisible control character, anywhere in `pinned`, makes it an extra co
 
 test "such a heading is refused with no rows, and before a bad row" {
   header = "Pinned,guest,host,socket,cores,memory_mib,disk_gib"
-  guests = file_of(header, each("", "yes,g,nowhere,0,1,1,1"))
-  expect problem_in(Files { ..files(), guests }, :with_guests) == bad_heading(1)
-  expect problem_in(Files { ..files(), guests: "\n{guests}" }, :with_guests) == bad_heading(1, 2)
+  guests = file_of(header, each([], ["yes,g,nowhere,0,1,1,1"]))
+  expect problem_in(Files { ..files_of(), guests }, :with_guests) == bad_heading(1)
+  expect problem_in(Files { ..files_of(), guests: "\n{guests}" }, :with_guests) == bad_heading(1, 2)
 }
 
 test "spaces, quotes and a byte-order mark still leave a heading `pinned`" {
@@ -222,10 +205,10 @@ test "extra columns change no fleet and no problem, whatever their headings" (
   expect parse_fleet(laid_out(good, layout, extras), detail) == parse_fleet(good, detail)
 
   for bad in [
-    files("a,east,1,1,1,0\na,west,1,1,1,0"),
-    files(size_rows: "s,1,0,1,1"),
-    files(guest_rows: "g,a,0,1,1,1,1"),
-    files(mark_rows: "a,\"\na,\""),
+    files_of(["a,east,1,1,1,0", "a,west,1,1,1,0"]),
+    files_of(sizes: ["s,1,0,1,1"]),
+    files_of(guests: ["g,a,0,1,1,1,1"]),
+    files_of(marks: ["a,\"", "a,\""]),
     Files { ..good, maintenance: "host,why\n" },
   ] {
     expect problem_in(laid_out(bad, layout, extras), detail)
@@ -243,7 +226,7 @@ fn with_repeat(text: Str, column: Int) -> Text {
 
 test "a column that is read is refused if it's there twice" {
   detail = each(Detail.all)
-  input = files(guest_rows: each("", "g,a,0,1,1,1"))
+  input = files_of(guests: each([], ["g,a,0,1,1,1"]))
   twice = "1: two columns have the same name"
   for column in 0..6 {
     expect problem_in(Files { ..input, hosts: with_repeat(input.hosts, column) }, detail)
@@ -274,33 +257,37 @@ test "a repeated `pinned`, or a heading like it, is refused only for a plan" {
   }
 
   expect problem_in(
-    Files { ..files(), maintenance: "host,reason,pinned,pinned,cores,cores\n" },
+    Files { ..files_of(), maintenance: "host,reason,pinned,pinned,cores,cores\n" },
     :with_guests,
   ) == "accepted"
 }
 
 test "a host may have several marks, and a mark needs no reason" {
-  fleet = parse_fleet(files(mark_rows: "a,\na,bad fan"))
+  fleet = parse_fleet(files_of(marks: ["a,", "a,bad fan"]))
   expect fleet.clusters[0].hosts[0].maintenance == ["", "bad fan"]
 }
 
-expect problem_in(files(mark_rows: "A,fan")) == `maintenance.csv:2: host "A" isn't in hosts.csv`
+expect problem_in(files_of(marks: ["A,fan"])) == `maintenance.csv:2: host "A" isn't in hosts.csv`
 
-expect problem_in(Files { ..files(), guests: "" })
+expect problem_in(Files { ..files_of(), guests: "" })
   == `guests.csv:0: the header has no column "guest"`
 
 test "the largest numbers are counted exactly" {
   most = 4_294_967_295
   four = "{most}+{most}+{most}+{most}"
-  fleet =
-    parse_fleet(files("a,east,{four},{four},{most},1", "tiny,1,1,1,0\nvast,3,{most},{most},1"))
+  fleet = parse_fleet(files_of(["a,east,{four},{four},{most},1"], sizes: [
+    "tiny,1,1,1,0",
+    "vast,3,{most},{most},1",
+  ]))
   tiny = room.on_hosts(fleet.clusters[0].hosts, fleet.sizes[0])
   expect (tiny.machines, tiny.reserved) == (17_008_070_488, 171_798_692)
   expect room.on_hosts(fleet.clusters[0].hosts, fleet.sizes[1]).machines == 3
 }
 
 test "one damaged byte gives a fleet or a located error, and never a panic" {
-  intact = files(guest_rows: "g,a,1+0,4+1,30+5,20", mark_rows: each("", "a,fan"))
+  intact =
+    files_of(guests: ["g,a,1+0,4+1,30+5,20"], marks: each([], ["a,fan"]), sizes: ["small,1,2,8,10"])
+
   for byte in ["", "0", "9", "+", "-", ",", "\"", "\n", " ", "é"] {
     for text in damaged(intact.hosts, byte) { assess(Files { ..intact, hosts: text }) }
     for text in damaged(intact.guests, byte) { assess(Files { ..intact, guests: text }) }
@@ -328,11 +315,11 @@ const cut_short =
   "the last line has no line ending, so the file may be cut short: add a line ending if it's whole"
 
 test "a file that stops anywhere inside a line is said to be cut there" {
-  whole = files(
-    "a,east,8+4,64+32,100,10\n\nb,\"far, west\",1,1,1,100",
-    "small,1,2,8,10\nlarge,2,8,64,100",
-    "g,a,1+0,4+1,30+5,20\n,,,,,\nh,a,0,1,1,10",
-    "a,\"2\"\" disk\"\nb,fan",
+  whole = files_of(
+    hosts: ["a,east,8+4,64+32,100,10", "", `b,"far, west",1,1,1,100`],
+    guests: ["g,a,1+0,4+1,30+5,20", ",,,,,", "h,a,0,1,1,10"],
+    marks: [`a,"2"" disk"`, "b,fan"],
+    sizes: ["small,1,2,8,10", "large,2,8,64,100"],
   )
 
   expect problem_in(whole) == "accepted"
@@ -409,9 +396,9 @@ test "hosts and clusters are refused just where they differ only in case" {
     for b in Spelling.all {
       for c in Spelling.all {
         (x, y, z) = (a.written, b.written, c.written)
-        expect problem_in(files("{x},c,1,1,1,0\n{y},d,1,1,1,0\n{z},c,1,1,1,0"))
+        expect problem_in(files_of(["{x},c,1,1,1,0", "{y},d,1,1,1,0", "{z},c,1,1,1,0"]))
           == expected_problem("host", [a, b, c])
-        expect problem_in(files("a,{x},1,1,1,0\nb,{y},1,1,1,0\nc,{z},1,1,1,0"))
+        expect problem_in(files_of(["a,{x},1,1,1,0", "b,{y},1,1,1,0", "c,{z},1,1,1,0"]))
           == expected_problem("cluster", [a, b, c])
       }
     }

@@ -1,32 +1,43 @@
-// These tests run the real main on a simulated machine that holds the demo fleet, or a drawn one.
+// These tests run the real main on a simulated machine whose folder `fleet` holds the files.
 import file_details
 import random { Rng }
 import sim
 import system
 import tasks
 import server/scenarios { CommandResult, run_command, write_file }
+import ./helpers { files_of }
+import ./inventory { Files }
 import ./model { Model, Move }
 
-const demo_hosts: Str = embed "../demo/hosts.csv"
-const demo_guests: Str = embed "../demo/guests.csv"
-const demo_maintenance: Str = embed "../demo/maintenance.csv"
-const demo_sizes: Str = embed "../demo/sizes.csv"
-const crowded_hosts: Str = embed "../demo/crowded/hosts.csv"
-const crowded_guests: Str = embed "../demo/crowded/guests.csv"
+const demo_folder = embed "../demo/"
+const demo = files_in(demo_folder, "")
+const crowded = files_in(demo_folder, "crowded/")
 
-fn with_demo(scene: fn()) {
+fn files_in(folder: [(Str, [u8])], prefix: Str) -> Files {
+  texts = ["hosts", "guests", "maintenance", "sizes"].map(name => {
+    file = folder.first_where(file => file.0 == "{prefix}{name}.csv") else panic("it's in demo/")
+    file.1.utf8_lossy()
+  })
+
+  Files { hosts: texts[0], guests: texts[1], maintenance: texts[2], sizes: texts[3] }
+}
+
+fn with_fleet(fleet: Files, scene: fn()) {
   scenarios.run(
     main,
     autostart: false,
     files: [
-      ("demo/hosts.csv", demo_hosts),
-      ("demo/guests.csv", demo_guests),
-      ("demo/maintenance.csv", demo_maintenance),
-      ("demo/sizes.csv", demo_sizes),
+      ("fleet/hosts.csv", fleet.hosts),
+      ("fleet/guests.csv", fleet.guests),
+      ("fleet/maintenance.csv", fleet.maintenance),
+      ("fleet/sizes.csv", fleet.sizes),
     ],
     scene,
   )
 }
+
+// For a test that writes its own files.
+fn with_no_fleet(scene: fn()) { scenarios.run(main, autostart: false, scene) }
 
 const headline = """
   Free cores: 364 of 512, on 7 hosts.
@@ -41,8 +52,8 @@ fn refused(exit_code: u8, message: Str) -> CommandResult {
 }
 
 test "sizes are listed side by side, with no total" with scenarios {
-  with_demo(() => {
-    expect run_command("sizes demo") == printed("""
+  with_fleet(demo, () => {
+    expect run_command("sizes fleet") == printed("""
       {headline}
       size   machines  total  used  reserved  sellable  stranded  fragmentation  memory  disk  policy
       small        67    512   148       105       134       125              0      19    39      67
@@ -53,32 +64,32 @@ test "sizes are listed side by side, with no total" with scenarios {
 }
 
 test "a reserve that guests reach into is pointed out" with scenarios {
-  with_demo(() => {
-    write_file("demo/guests.csv", "{demo_guests}extra,n2,0,1,1,1\n")
-    expect run_command("sizes demo").stdout.lines()[1]
+  with_fleet(demo, () => {
+    write_file("fleet/guests.csv", "{demo.guests}extra,n2,0,1,1,1\n")
+    expect run_command("sizes fleet").stdout.lines()[1]
       == "Guests already use part of the reserve on 1 host."
   })
 }
 
 test "bad or missing input prints no report" with scenarios {
-  with_demo(() => {
+  with_fleet(demo, () => {
     expect run_command("sizes x") == refused(2, `"x/hosts.csv": no such file or folder`)
     expect run_command("sizes").exit_code == 2
-    write_file("demo/maintenance.csv", "host,reason\ne9,\n")
-    expect run_command("sizes demo")
+    write_file("fleet/maintenance.csv", "host,reason\ne9,\n")
+    expect run_command("sizes fleet")
       == refused(1, `maintenance.csv:2: host "e9" isn't in hosts.csv`)
-    write_file("demo/guests.csv", "")
-    expect run_command("sizes demo") == refused(1, `guests.csv: the header has no column "guest"`)
+    write_file("fleet/guests.csv", "")
+    expect run_command("sizes fleet") == refused(1, `guests.csv: the header has no column "guest"`)
   })
 }
 
 // Each file differs between these exports, so that a mix of them has a report of its own.
 fn write_exports(old_folder: Str, new_folder: Str) {
   for (name, text, added) in [
-    ("hosts", demo_hosts, "w3,west,32+32,131072+131072,2000,0"),
-    ("guests", demo_guests, "new-1,w1,0,24,98304,500"),
-    ("maintenance", demo_maintenance, "w2,fan"),
-    ("sizes", demo_sizes, "tiny,1,1,1024,1"),
+    ("hosts", demo.hosts, "w3,west,32+32,131072+131072,2000,0"),
+    ("guests", demo.guests, "new-1,w1,0,24,98304,500"),
+    ("maintenance", demo.maintenance, "w2,fan"),
+    ("sizes", demo.sizes, "tiny,1,1,1024,1"),
   ] {
     write_file("{old_folder}/{name}.csv", text)
     write_file("{new_folder}/{name}.csv", "{text}{added}\n")
@@ -116,7 +127,7 @@ test "a run answers for one export or for none, whenever they are swapped" with 
   way = each(Publishing.all)
   command = "{each("sizes", "clusters", "hosts", "moves --size large")} {way.folder}"
   is_listable = each(true, false)
-  with_demo(() => {
+  with_no_fleet(() => {
     write_exports(way.old_folder, way.new_folder)
     if way is :link | :link_above {
       file_details.make_symlink("x", "a")
@@ -161,47 +172,47 @@ test "a run answers for one export or for none, whenever they are swapped" with 
 
 // The simulated machine's working folder is /here.
 test "a file may be a link to another in its folder, but not to one outside" with scenarios {
-  with_demo(() => {
-    expected = run_command("sizes demo")
-    write_file("demo/data/rows", demo_guests)
-    write_file("outside", demo_guests)
-    file_details.make_symlink("data", "demo/latest")
-    file_details.make_symlink("demo", "current")
+  with_fleet(demo, () => {
+    expected = run_command("sizes fleet")
+    write_file("fleet/data/rows", demo.guests)
+    write_file("outside", demo.guests)
+    file_details.make_symlink("data", "fleet/latest")
+    file_details.make_symlink("fleet", "current")
     targets: List<Path> = [
-      "data/rows", "latest/rows", "../demo/data/rows", "/here/current/latest/rows",
+      "data/rows", "latest/rows", "../fleet/data/rows", "/here/current/latest/rows",
     ]
     for target in targets {
-      io.remove("demo/guests.csv")
-      file_details.make_symlink(target, "demo/guests.csv")
-      for folder in ["demo", "current", "current/", "/here/current", "current/data/.."] {
+      io.remove("fleet/guests.csv")
+      file_details.make_symlink(target, "fleet/guests.csv")
+      for folder in ["fleet", "current", "current/", "/here/current", "current/data/.."] {
         expect run_command("sizes {folder}") == expected
       }
     }
 
-    io.remove("demo/guests.csv")
-    file_details.make_symlink("../outside", "demo/guests.csv")
-    expect run_command("sizes demo") == refused(2, `"demo/guests.csv": access is denied`)
+    io.remove("fleet/guests.csv")
+    file_details.make_symlink("../outside", "fleet/guests.csv")
+    expect run_command("sizes fleet") == refused(2, `"fleet/guests.csv": access is denied`)
   })
 }
 
 test "the folder needn't be one that can be listed" with scenarios {
-  with_demo(() => {
-    expected = run_command("sizes demo")
-    file_details.chmod("demo", 0o111)
-    expect run_command("sizes demo") == expected
+  with_fleet(demo, () => {
+    expected = run_command("sizes fleet")
+    file_details.chmod("fleet", 0o111)
+    expect run_command("sizes fleet") == expected
   })
 }
 
 test "a file that isn't UTF-8 is refused" with scenarios {
-  with_demo(() => {
-    write_file("demo/maintenance.csv", concat(["host,reason\ne1,caf", [0xe9]]))
-    expect run_command("sizes demo") == refused(2, `"demo/maintenance.csv": it isn't UTF-8 text`)
+  with_fleet(demo, () => {
+    write_file("fleet/maintenance.csv", concat(["host,reason\ne1,caf", [0xe9]]))
+    expect run_command("sizes fleet") == refused(2, `"fleet/maintenance.csv": it isn't UTF-8 text`)
   })
 }
 
 test "clusters are ranked for one size" with scenarios {
-  with_demo(() => {
-    expect run_command("clusters demo --size large") == printed("""
+  with_fleet(demo, () => {
+    expect run_command("clusters fleet --size large") == printed("""
       {headline}
       large: 16 cores and 65536 MiB on 1 socket, with 200 GiB of disk
       rank  cluster  machines  total  used  reserved  sellable  stranded  fragmentation  memory  disk  policy
@@ -209,24 +220,24 @@ test "clusters are ranked for one size" with scenarios {
       2     east            0    192    80        14         0        98             26      16     0      56
       3     north           0    128     4        71         0        53              5       0    48       0
       """)
-    expect run_command("clusters demo --size Large")
+    expect run_command("clusters fleet --size Large")
       == refused(2, `there's no size "Large" (the choices are: small, large, huge)`)
   })
 }
 
 test "each size gets a ranking of its own" with scenarios {
-  with_demo(() => {
+  with_fleet(demo, () => {
     parts = ["small", "large", "huge"].map(size => {
-      run_command("clusters demo --size {size}").stdout.replace(headline, "")
+      run_command("clusters fleet --size {size}").stdout.replace(headline, "")
     })
 
-    expect run_command("clusters demo").stdout == headline + parts.join("")
+    expect run_command("clusters fleet").stdout == headline + parts.join("")
   })
 }
 
 test "hosts are listed one by one" with scenarios {
-  with_demo(() => {
-    expect run_command("hosts demo --size large") == printed("""
+  with_fleet(demo, () => {
+    expect run_command("hosts fleet --size large") == printed("""
       {headline}
       large: 16 cores and 65536 MiB on 1 socket, with 200 GiB of disk
       cluster  host  machines  total  used  reserved  sellable  stranded  fragmentation  memory  disk  policy  note
@@ -242,33 +253,33 @@ test "hosts are listed one by one" with scenarios {
 }
 
 test "one cluster's hosts can be shown, with their notes" with scenarios {
-  with_demo(() => {
-    write_file("demo/guests.csv", "{demo_guests}extra,n2,0,1,1,1\n")
-    write_file("demo/maintenance.csv", "host,reason\nn1,\n")
+  with_fleet(demo, () => {
+    write_file("fleet/guests.csv", "{demo.guests}extra,n2,0,1,1,1\n")
+    write_file("fleet/maintenance.csv", "host,reason\nn1,\n")
     lines =
-      run_command("hosts demo --size small --cluster north").stdout.lines().map(line => "{line}")
+      run_command("hosts fleet --size small --cluster north").stdout.lines().map(line => "{line}")
     expect lines[0] == "Free cores: 123 of 128, on 2 hosts."
     expect lines.last_items(2).map(line => line.words().list().join(" ")) == [
       "north n1 0 64 4 0 0 60 0 0 0 60 maintenance",
       "north n2 0 64 1 63 0 0 0 0 0 0 reserve is short",
     ]
 
-    expect run_command("hosts demo --cluster south")
+    expect run_command("hosts fleet --cluster south")
       == refused(2, `there's no cluster "south" (the choices are: east, west, north)`)
   })
 }
 
 test "names and reasons can't send control codes to the terminal" with scenarios {
-  with_demo(() => {
-    write_file("demo/sizes.csv", "{demo_sizes}a\u{1b}[2J,1,1,1,1\n")
-    write_file("demo/hosts.csv", "{demo_hosts}h\u{1b}[2J,c\u{1b}[2J,1,1,1,0\n")
-    write_file("demo/maintenance.csv", "host,reason\ne3,fan\u{1b}[2J\n")
+  with_fleet(demo, () => {
+    write_file("fleet/sizes.csv", "{demo.sizes}a\u{1b}[2J,1,1,1,1\n")
+    write_file("fleet/hosts.csv", "{demo.hosts}h\u{1b}[2J,c\u{1b}[2J,1,1,1,0\n")
+    write_file("fleet/maintenance.csv", "host,reason\ne3,fan\u{1b}[2J\n")
     for command in [
-      "sizes demo",
-      "clusters demo",
-      "hosts demo",
-      "hosts demo --size x",
-      "moves demo --size x",
+      "sizes fleet",
+      "clusters fleet",
+      "hosts fleet",
+      "hosts fleet --size x",
+      "moves fleet --size x",
     ] {
       outcome = run_command(command)
       shown = outcome.stdout + outcome.stderr
@@ -278,17 +289,17 @@ test "names and reasons can't send control codes to the terminal" with scenarios
 }
 
 test "a no-break space doesn't split a cluster" with scenarios {
-  with_demo(() => {
-    expected = run_command("clusters demo")
-    write_file("demo/hosts.csv", demo_hosts.replace("w2,west", "w2,west\u{a0}"))
-    expect run_command("clusters demo") == expected
+  with_fleet(demo, () => {
+    expected = run_command("clusters fleet")
+    write_file("fleet/hosts.csv", demo.hosts.replace("w2,west", "w2,west\u{a0}"))
+    expect run_command("clusters fleet") == expected
   })
 }
 
 test "a no-break space doesn't let a marked host be listed again, and sold" with scenarios {
-  with_demo(() => {
-    write_file("demo/hosts.csv", "{demo_hosts}e3\u{a0},east,32+32,131072+131072,2000,10\n")
-    expect run_command("sizes demo") == refused(1, `hosts.csv:9: host "e3" is listed twice`)
+  with_fleet(demo, () => {
+    write_file("fleet/hosts.csv", "{demo.hosts}e3\u{a0},east,32+32,131072+131072,2000,10\n")
+    expect run_command("sizes fleet") == refused(1, `hosts.csv:9: host "e3" is listed twice`)
   })
 }
 
@@ -356,45 +367,45 @@ fn with_disguised_names(edit rng: Rng, file: Str) -> Text {
 }
 
 test "what can't be seen in a name never changes the outcome" with scenarios {
-  with_demo(() => {
+  with_no_fleet(() => {
     var rng = random.new(1)
     for repeated in ["nothing", "hosts", "guests", "sizes"] {
       files = [
-        ("hosts", demo_hosts),
-        ("guests", demo_guests),
-        ("maintenance", demo_maintenance),
-        ("sizes", demo_sizes),
+        ("hosts", demo.hosts),
+        ("guests", demo.guests),
+        ("maintenance", demo.maintenance),
+        ("sizes", demo.sizes),
       ].map(((file, text)) => {
         extra = if file == repeated { "{text.lines()[1]}\n" } else { "" }
         (file, (text + extra).replace("east", "café 1").replace("e3", "é 3"))
       })
 
-      for (file, text) in files { write_file("demo/{file}.csv", text) }
-      ranking = run_command("clusters demo --csv")
-      picked = run_command("hosts demo --size large --cluster 'café 1'")
+      for (file, text) in files { write_file("fleet/{file}.csv", text) }
+      ranking = run_command("clusters fleet --csv")
+      picked = run_command("hosts fleet --size large --cluster 'café 1'")
       exit_code: u8 = if repeated == "nothing" { 0 } else { 1 }
       expect ranking.exit_code == exit_code and picked.exit_code == exit_code
 
       for _ in 0..25 {
         for (file, text) in files {
-          write_file("demo/{file}.csv", with_disguised_names(edit rng, text))
+          write_file("fleet/{file}.csv", with_disguised_names(edit rng, text))
         }
 
         size = disguised(edit rng, "large")
         cluster = disguised(edit rng, "café 1")
-        expect run_command("clusters demo --csv") == ranking
-        expect run_command("hosts demo --size '{size}' --cluster '{cluster}'") == picked
+        expect run_command("clusters fleet --csv") == ranking
+        expect run_command("hosts fleet --size '{size}' --cluster '{cluster}'") == picked
       }
     }
   })
 }
 
 test "names that look different stay apart" with scenarios {
-  with_demo(() => {
+  with_fleet(demo, () => {
     names = ["a b", "a  b", "ab", "áb", "a2", "a²", "東京"]
     rows = names.map(name => "{name},{name},1,1,1,0\n").join("")
-    write_file("demo/hosts.csv", demo_hosts + rows)
-    lines = run_command("hosts demo --size huge --csv").stdout.lines().map(line => "{line}")
+    write_file("fleet/hosts.csv", demo.hosts + rows)
+    lines = run_command("hosts fleet --size huge --csv").stdout.lines().map(line => "{line}")
     expect lines.last_items(names.size)
       == names.map(name => "huge,{name},{name},0,1,0,0,0,1,1,0,0,0,")
   })
@@ -403,13 +414,13 @@ test "names that look different stay apart" with scenarios {
 // Checks that every command refuses the fleet, whatever its options.
 fn expect_always_refused(message: Str) {
   for command in [
-    "sizes demo",
-    "clusters demo",
-    "clusters demo --size large",
-    "clusters demo --size unknown",
-    "hosts demo",
-    "hosts demo --size large --cluster north",
-    "moves demo --size large",
+    "sizes fleet",
+    "clusters fleet",
+    "clusters fleet --size large",
+    "clusters fleet --size unknown",
+    "hosts fleet",
+    "hosts fleet --size large --cluster north",
+    "moves fleet --size large",
   ] {
     expect run_command(command) == refused(1, message)
     expect run_command("{command} --csv") == refused(1, message)
@@ -420,14 +431,14 @@ const stray_quote =
   "a quote isn't closed on its line: a cell can't hold a line break, so a quote may be stray"
 
 test "ditto marks don't lose a mark" with scenarios {
-  with_demo(() => {
-    write_file("demo/maintenance.csv", "{demo_maintenance}w1,\"\nw2,\"\n")
+  with_fleet(demo, () => {
+    write_file("fleet/maintenance.csv", "{demo.maintenance}w1,\"\nw2,\"\n")
     expect_always_refused("maintenance.csv:3: {stray_quote}")
   })
 }
 
 test "ditto marks in an ignored column don't lose a guest" with scenarios {
-  with_demo(() => {
+  with_fleet(demo, () => {
     lines = [
       "guest,host,socket,cores,memory_mib,disk_gib,owner",
       "a,e1,0,4,16384,50,acme",
@@ -435,14 +446,14 @@ test "ditto marks in an ignored column don't lose a guest" with scenarios {
       `c,e2,0,16,65536,50,"`,
     ]
 
-    write_file("demo/guests.csv", lines.map(line => "{line}\r\n").join(""))
+    write_file("fleet/guests.csv", lines.map(line => "{line}\r\n").join(""))
     expect_always_refused("guests.csv:3: {stray_quote}")
   })
 }
 
 test "a heading doesn't swallow a mark" with scenarios {
-  with_demo(() => {
-    write_file("demo/maintenance.csv", "host,reason,\"\nw1,fan,\"\nw2,bios,\n")
+  with_fleet(demo, () => {
+    write_file("fleet/maintenance.csv", "host,reason,\"\nw1,fan,\"\nw2,bios,\n")
     expect_always_refused("maintenance.csv:1: {stray_quote}")
   })
 }
@@ -451,62 +462,59 @@ const cut_short =
   "the last line has no line ending, so the file may be cut short: add a line ending if it's whole"
 
 test "a reserve that is cut from 100 to 10 doesn't put the spare on sale" with scenarios {
-  with_demo(() => {
-    write_file("demo/hosts.csv", demo_hosts[..demo_hosts.size - 2])
+  with_fleet(demo, () => {
+    write_file("fleet/hosts.csv", demo.hosts[..demo.hosts.size - 2])
     expect_always_refused("hosts.csv:8: {cut_short}")
   })
 }
 
 test "a file that is cut after its header doesn't lose its marks" with scenarios {
-  with_demo(() => {
-    write_file("demo/maintenance.csv", "host,reason")
+  with_fleet(demo, () => {
+    write_file("fleet/maintenance.csv", "host,reason")
     expect_always_refused("maintenance.csv:1: {cut_short}")
   })
 }
 
 test "a slip in case doesn't let a marked host be listed again, and sold" with scenarios {
-  with_demo(() => {
-    write_file("demo/hosts.csv", "{demo_hosts}E3,east,32+32,131072+131072,2000,10\n")
+  with_fleet(demo, () => {
+    write_file("fleet/hosts.csv", "{demo.hosts}E3,east,32+32,131072+131072,2000,10\n")
     expect_always_refused(`hosts.csv:9: host "E3" differs only in case from "e3"`)
   })
 }
 
 test "a slip in case doesn't split a cluster" with scenarios {
-  with_demo(() => {
-    write_file("demo/hosts.csv", demo_hosts.replace("e2,east", "e2,East"))
+  with_fleet(demo, () => {
+    write_file("fleet/hosts.csv", demo.hosts.replace("e2,east", "e2,East"))
     expect_always_refused(`hosts.csv:3: cluster "East" differs only in case from "east"`)
     write_file(
-      "demo/hosts.csv",
-      demo_hosts.replace("e1,east", "e1,évry").replace("e3,east", "e3,E\u{301}vry"),
+      "fleet/hosts.csv",
+      demo.hosts.replace("e1,east", "e1,évry").replace("e3,east", "e3,E\u{301}vry"),
     )
     expect_always_refused(`hosts.csv:4: cluster "Évry" differs only in case from "évry"`)
   })
 }
 
 test "a guest, a mark and --cluster need the exact case" with scenarios {
-  with_demo(() => {
-    expect run_command("hosts demo --cluster East")
+  with_fleet(demo, () => {
+    expect run_command("hosts fleet --cluster East")
       == refused(2, `there's no cluster "East" (the choices are: east, west, north)`)
-    write_file("demo/maintenance.csv", "host,reason\nE3,fan\n")
+    write_file("fleet/maintenance.csv", "host,reason\nE3,fan\n")
     expect_always_refused(`maintenance.csv:2: host "E3" isn't in hosts.csv`)
-    write_file("demo/guests.csv", "{demo_guests}extra,E3,0,1,1,1\n")
+    write_file("fleet/guests.csv", "{demo.guests}extra,E3,0,1,1,1\n")
     expect_always_refused(`guests.csv:10: host "E3" isn't in hosts.csv`)
   })
 }
 
 test "guests and sizes may differ only in case, and so may a host and a cluster" with scenarios {
-  with_demo(() => {
-    write_file(
-      "demo/hosts.csv",
-      "{demo_hosts.lines()[0]}\r\nh1,West,16,65536,500,0\r\nwest,east,16,65536,500,0\r\n",
-    )
-    write_file(
-      "demo/guests.csv",
-      "{demo_guests.lines()[0]}\r\ndb,h1,0,2,8192,20\r\nDB,h1,0,2,8192,20\r\n\r\n",
-    )
-    write_file("demo/maintenance.csv", "host,reason\r\nwest,\"swap, 2.5\"\" disk\"\r\n")
-    write_file("demo/sizes.csv", "{demo_sizes.lines()[0]}\ns,1,4,16384,50\nS,1,8,16384,50\n")
-    expect run_command("hosts demo --csv") == printed("""
+  fleet = Files {
+    hosts: "{demo.hosts.lines()[0]}\r\nh1,West,16,65536,500,0\r\nwest,east,16,65536,500,0\r\n",
+    guests: "{demo.guests.lines()[0]}\r\ndb,h1,0,2,8192,20\r\nDB,h1,0,2,8192,20\r\n\r\n",
+    maintenance: "host,reason\r\nwest,\"swap, 2.5\"\" disk\"\r\n",
+    sizes: "{demo.sizes.lines()[0]}\ns,1,4,16384,50\nS,1,8,16384,50\n",
+  }
+
+  with_fleet(fleet, () => {
+    expect run_command("hosts fleet --csv") == printed("""
       size,cluster,host,machines,total,used,reserved,sellable,stranded,fragmentation,memory,disk,policy,note
       s,West,h1,3,16,4,0,12,0,0,0,0,0,
       s,east,west,0,16,0,0,0,16,0,0,0,16,"maintenance: swap, 2.5"" disk"
@@ -517,22 +525,22 @@ test "guests and sizes may differ only in case, and so may a host and a cluster"
 }
 
 test "every report can be CSV, with the size on each row" with scenarios {
-  with_demo(() => {
+  with_fleet(demo, () => {
     counts = "machines,total,used,reserved,sellable,stranded,fragmentation,memory,disk,policy"
-    expect run_command("sizes demo --csv") == printed("""
+    expect run_command("sizes fleet --csv") == printed("""
       size,{counts}
       small,67,512,148,105,134,125,0,19,39,67
       large,6,512,148,105,96,163,43,16,48,56
       huge,1,512,148,105,64,195,139,0,0,56
       """)
-    expect run_command("--csv clusters demo --size huge") == printed("""
+    expect run_command("--csv clusters fleet --size huge") == printed("""
       size,rank,cluster,{counts}
       huge,1,west,1,192,64,20,64,44,44,0,0,0
       huge,2,east,0,192,80,14,0,98,42,0,0,56
       huge,3,north,0,128,4,71,0,53,53,0,0,0
       """)
-    write_file("demo/maintenance.csv", "host,reason\nw2,\"fan, left\"\nw2,disk\n")
-    expect run_command("hosts demo --cluster west --csv") == printed("""
+    write_file("fleet/maintenance.csv", "host,reason\nw2,\"fan, left\"\nw2,disk\n")
+    expect run_command("hosts fleet --cluster west --csv") == printed("""
       size,cluster,host,{counts},note
       small,west,w1,35,96,16,10,70,0,0,0,0,0,
       small,west,w2,0,96,48,0,0,48,0,0,0,48,"maintenance: fan, left; disk"
@@ -546,9 +554,9 @@ test "every report can be CSV, with the size on each row" with scenarios {
 
 // Checks that a report is `lines` as CSV, and that its tables have the same rows.
 fn expect_report(fleet: Model, command: Str, lines: [Text]) {
-  expect run_command("{command} demo --csv") == printed(lines.join("\n"))
+  expect run_command("{command} fleet --csv") == printed(lines.join("\n"))
 
-  tables = run_command("{command} demo").stdout
+  tables = run_command("{command} fleet").stdout
   expect tables.starts_with("{fleet.opening()}Sizes are alternatives")
   var rows = List<Text>(), size = ""
   for line in tables.lines()
@@ -564,13 +572,13 @@ fn expect_report(fleet: Model, command: Str, lines: [Text]) {
 }
 
 fn write_model(fleet: Model) {
-  for (name, text) in fleet.files() { write_file("demo/{name}", text) }
+  for (name, text) in fleet.files() { write_file("fleet/{name}", text) }
 }
 
 fn expect_as_modeled(fleet: Model) {
   write_model(fleet)
   if fleet.bad_file() is some(file) {
-    outcome = run_command("hosts demo")
+    outcome = run_command("hosts fleet")
     expect (outcome.exit_code, outcome.stdout) == (1, "")
     expect outcome.stderr.starts_with("stranded: {file}:")
   } else {
@@ -582,7 +590,7 @@ fn expect_as_modeled(fleet: Model) {
 }
 
 test "every report agrees with a plain model" with scenarios {
-  with_demo(() => {
+  with_no_fleet(() => {
     var rng = random.new(1), refusals = Map<Text, Int>(), reasons = [0; 4]
     for _ in 0..170 {
       fleet = model.draw(edit rng)
@@ -605,25 +613,15 @@ test "every report agrees with a plain model" with scenarios {
 
 const move_header = "step,guest,cores,memory_mib,cluster,from,to,socket,machines"
 
-// Replaces the demo fleet. Each guest's row ends in a cell for `pinned`.
-fn write_fleet(hosts: [Str], guests: [Str], marks: Str = "", pin_heading: Str = "pinned") {
-  write_file("demo/hosts.csv", "{demo_hosts.lines()[0]}\n{hosts.join("\n")}\n")
-  write_file("demo/guests.csv", "{demo_guests.lines()[0]},{pin_heading}\n{guests.join("\n")}\n")
-  write_file("demo/maintenance.csv", "host,reason\n{marks}")
-  sizes = "small,1,2,8192,20\nbig,1,8,32768,100\nwide,2,16,65536,100\n"
-  write_file("demo/sizes.csv", "{demo_sizes.lines()[0]}\n{sizes}")
-}
+const three_sizes: [Str] = ["small,1,2,8192,20", "big,1,8,32768,100", "wide,2,16,65536,100"]
 
 fn planned(rows: [Str]) -> CommandResult {
   CommandResult { stdout: "{move_header}\n" + rows.map(row => "{row}\n").join("") }
 }
 
 test "a plan shows its moves, and what it does to every size" with scenarios {
-  with_demo(() => {
-    write_file("demo/hosts.csv", crowded_hosts)
-    write_file("demo/guests.csv", crowded_guests)
-    write_file("demo/maintenance.csv", "host,reason\n")
-    expect run_command("moves demo --size huge") == printed("""
+  with_fleet(crowded, () => {
+    expect run_command("moves fleet --size huge") == printed("""
       The plan has 2 moves. 1 guest is pinned.
 
       huge: 64 cores and 262144 MiB on 2 sockets, with 800 GiB of disk
@@ -641,75 +639,77 @@ test "a plan shows its moves, and what it does to every size" with scenarios {
 }
 
 test "a guest that needn't move stays where it is" with scenarios {
-  with_demo(() => {
-    write_fleet(
-      ["a,east,8+8,32768+32768,1000,0", "b,east,8+8,32768+32768,1000,0"],
-      ["a1,a,0,2,8192,20,", "a2,a,1,6,24576,20,", "b1,b,0,4,16384,20,", "b2,b,1,5,20480,20,"],
-    )
-    expect run_command("moves demo --size big --csv") == planned(["1,a1,2,8192,east,a,b,1,1"])
+  hosts = ["a,east,8+8,32768+32768,1000,0", "b,east,8+8,32768+32768,1000,0"]
+  guests = ["a1,a,0,2,8192,20,", "a2,a,1,6,24576,20,", "b1,b,0,4,16384,20,", "b2,b,1,5,20480,20,"]
+  with_fleet(files_of(hosts, guests, sizes: three_sizes, extra: "pinned"), () => {
+    expect run_command("moves fleet --size big --csv") == planned(["1,a1,2,8192,east,a,b,1,1"])
+  })
+}
 
-    write_fleet(
-      ["a,east,8+8,32768+32768,1000,0", "b,east,8,32768,1000,0", "c,east,8,32768,1000,0"],
-      [
-        "y,a,0,2,8192,20,", "x,a,0,3,12288,20,", "p,a,1,4,16384,20,", "q,a,1,1,4096,20,",
-        "r,a,1,1,4096,20,", "b1,b,0,4,16384,20,", "c1,c,0,3,12288,20,",
-      ],
-    )
-    expect run_command("moves demo --size big --csv")
+test "several guests that needn't move stay where they are" with scenarios {
+  hosts = ["a,east,8+8,32768+32768,1000,0", "b,east,8,32768,1000,0", "c,east,8,32768,1000,0"]
+  guests = [
+    "y,a,0,2,8192,20,", "x,a,0,3,12288,20,", "p,a,1,4,16384,20,", "q,a,1,1,4096,20,",
+    "r,a,1,1,4096,20,", "b1,b,0,4,16384,20,", "c1,c,0,3,12288,20,",
+  ]
+
+  with_fleet(files_of(hosts, guests, sizes: three_sizes, extra: "pinned"), () => {
+    expect run_command("moves fleet --size big --csv")
       == planned(["1,x,3,12288,east,a,c,0,0", "1,y,2,8192,east,a,c,0,1"])
   })
 }
 
 test "a guest passes over every host that can't take it" with scenarios {
-  with_demo(() => {
-    hosts = [
-      "a,east,8,32768,1000,0",
-      "marked,east,2,32768,1000,0",
-      "far,west,2,32768,1000,0",
-      "kept,east,3,32768,1000,34",
-      "split,east,3+1,4096+32768,1000,0",
-      "nodisk,east,4,32768,19,0",
-      "sells,east,9,65536,1000,0",
-      "ok,east,5+5,32768+32768,1000,0",
-    ]
+  hosts = [
+    "a,east,8,32768,1000,0",
+    "marked,east,2,32768,1000,0",
+    "far,west,2,32768,1000,0",
+    "kept,east,3,32768,1000,34",
+    "split,east,3+1,4096+32768,1000,0",
+    "nodisk,east,4,32768,19,0",
+    "sells,east,9,65536,1000,0",
+    "ok,east,5+5,32768+32768,1000,0",
+  ]
 
-    write_fleet(hosts, ["g,a,0,2,8192,20,"], marks: "marked,fan\n")
-    expect run_command("moves demo --size big --csv") == planned(["1,g,2,8192,east,a,ok,0,2"])
+  fleet = files_of(hosts, ["g,a,0,2,8192,20,"], ["marked,fan"], three_sizes, extra: "pinned")
+  with_fleet(fleet, () => {
+    expect run_command("moves fleet --size big --csv") == planned(["1,g,2,8192,east,a,ok,0,2"])
   })
 }
 
 test "a guest's new cell has a socket for each part" with scenarios {
-  with_demo(() => {
-    write_fleet(
-      ["a,east,12+12,49152+49152,1000,0", "b,east,7+3+6,32768+32768+32768,1000,0"],
-      [
-        "gpu,a,0,4,16384,50,yes", "twice,a,1+1,2+3,8192+12288,50,no",
-        "span,a,1+0,5+1,20480+4096,50,",
-      ],
-    )
-    expect run_command("moves demo --size wide --csv")
+  hosts = ["a,east,12+12,49152+49152,1000,0", "b,east,7+3+6,32768+32768+32768,1000,0"]
+  guests = [
+    "gpu,a,0,4,16384,50,yes", "twice,a,1+1,2+3,8192+12288,50,no", "span,a,1+0,5+1,20480+4096,50,",
+  ]
+
+  with_fleet(files_of(hosts, guests, sizes: three_sizes, extra: "pinned"), () => {
+    expect run_command("moves fleet --size wide --csv")
       == planned(["1,span,6,24576,east,a,b,2+1,0", "1,twice,5,20480,east,a,b,0+0,1"])
   })
 }
 
 test "a plan stops at what's wanted, or says how far it got" with scenarios {
-  with_demo(() => {
-    hosts = ["e1,east", "e2,east", "e3,east", "e4,east", "w1,west", "w2,west", "w3,west"].map(
-      host => "{host},8,32768,1000,0"
-    )
-    write_fleet(hosts.map(row => row[..]), [
-      "a,e1,0,1,4096,20,yes", "b,e1,0,1,4096,20,", "c,e2,0,3,12288,20,", "d,e3,0,5,20480,20,",
-      "u,w1,0,2,8192,20,", "v,w2,0,2,8192,20,",
-    ])
-    expect run_command("moves demo --size big --want 4 --csv")
+  hosts = [
+    "e1,east,8,32768,1000,0", "e2,east,8,32768,1000,0", "e3,east,8,32768,1000,0",
+    "e4,east,8,32768,1000,0", "w1,west,8,32768,1000,0", "w2,west,8,32768,1000,0",
+    "w3,west,8,32768,1000,0",
+  ]
+  guests = [
+    "a,e1,0,1,4096,20,yes", "b,e1,0,1,4096,20,", "c,e2,0,3,12288,20,", "d,e3,0,5,20480,20,",
+    "u,w1,0,2,8192,20,", "v,w2,0,2,8192,20,",
+  ]
+
+  with_fleet(files_of(hosts, guests, sizes: three_sizes, extra: "pinned"), () => {
+    expect run_command("moves fleet --size big --want 4 --csv")
       == planned(["1,u,2,8192,west,w1,w2,0,3", "2,c,3,12288,east,e2,e3,0,4"])
-    expect run_command("moves demo --size big --want 2 --csv") == planned([])
-    expect run_command("moves demo --size big --cluster east --want 3 --csv") == CommandResult {
+    expect run_command("moves fleet --size big --want 2 --csv") == planned([])
+    expect run_command("moves fleet --size big --cluster east --want 3 --csv") == CommandResult {
       ..refused(4, "the plan reaches only 2 machines, of the 3 wanted"),
       stdout: planned(["1,c,3,12288,east,e2,e3,0,2"]).stdout,
     }
 
-    west = run_command("moves demo --size big --cluster west --want 4294967295")
+    west = run_command("moves fleet --size big --cluster west --want 4294967295")
     expect west.exit_code == 4
     expect west.stdout.starts_with("The plan has 1 move. 0 guests are pinned.\n")
     expect west.stdout.contains("small      10     10\n")
@@ -717,38 +717,37 @@ test "a plan stops at what's wanted, or says how far it got" with scenarios {
 }
 
 test "a plan needs a size, and a count and a cluster that make sense" with scenarios {
-  with_demo(() => {
+  with_fleet(demo, () => {
     bad_counts = ["0", "-1", "4294967296", "1.5", "many"].flat_map(n => {
       ["--size huge --want {n}", "--size huge --max-moves {n}"]
     })
 
     for options in bad_counts + ["", "--want 1", "--size Huge", "--size huge --cluster south"] {
-      outcome = run_command("moves demo {options}")
+      outcome = run_command("moves fleet {options}")
       expect (outcome.exit_code, outcome.stdout) == (2, "")
     }
   })
 }
 
 // The full plan for "big" has steps of 2 moves, 1 move and 1 move.
-fn write_busy_fleet(pin_heading: Str = "pinned") {
-  hosts = ["e1,east", "e2,east", "e3,east", "e4,east", "w1,west", "w2,west"].map(
-    host => "{host},16,65536,500,0"
-  )
-  write_fleet(
-    hosts.map(row => row[..]),
-    [
+fn busy_fleet(pin_heading: Str = "pinned") -> Files {
+  files_of(
+    hosts: [
+      "e1,east,16,65536,500,0", "e2,east,16,65536,500,0", "e3,east,16,65536,500,0",
+      "e4,east,16,65536,500,0", "w1,west,16,65536,500,0", "w2,west,16,65536,500,0",
+    ],
+    guests: [
       "a,e1,0,4,4096,10,", "b,e1,0,2,2048,10,", "c,e2,0,8,8192,10,", "d,e3,0,9,9216,10,yes",
       "e,e4,0,8,8192,10,", "f,w1,0,7,7168,10,", "g,w2,0,9,9216,10,",
     ],
-    pin_heading: pin_heading,
+    sizes: ["small,1,4,4096,10", "big,1,16,16384,100"],
+    extra: pin_heading,
   )
-  write_file("demo/sizes.csv", "{demo_sizes.lines()[0]}\nsmall,1,4,4096,10\nbig,1,16,16384,100\n")
 }
 
 test "a plan ends at its limit or at what's wanted, whichever comes first" with scenarios {
-  with_demo(() => {
-    write_busy_fleet()
-    command = "moves demo --size big --csv"
+  with_fleet(busy_fleet(), () => {
+    command = "moves fleet --size big --csv"
     three = planned([
       "1,a,4,4096,east,e1,e3,0,0", "1,b,2,2048,east,e1,e3,0,1", "2,f,7,7168,west,w1,w2,0,2",
     ])
@@ -773,11 +772,10 @@ fn limit_line(moves: Str) -> Text {
 }
 
 test "a plan says that its limit ended it, even if it used every move" with scenarios {
-  with_demo(() => {
-    write_busy_fleet()
-    expect run_command("moves demo --size big --max-moves 1 --csv")
+  with_fleet(busy_fleet(), () => {
+    expect run_command("moves fleet --size big --max-moves 1 --csv")
       == CommandResult { ..planned([]), stderr: limit_line("2 moves") }
-    expect run_command("moves demo --size big --max-moves 2 --want 2 --csv") == CommandResult {
+    expect run_command("moves fleet --size big --max-moves 2 --want 2 --csv") == CommandResult {
       exit_code: 4,
       stdout: planned(["1,a,4,4096,east,e1,e3,0,0", "1,b,2,2048,east,e1,e3,0,1"]).stdout,
       stderr: limit_line("1 move") + "stranded: the plan reaches only 1 machine, of the 2 wanted\n",
@@ -786,9 +784,8 @@ test "a plan says that its limit ended it, even if it used every move" with scen
 }
 
 test "a limited plan's counts describe the moves that are printed" with scenarios {
-  with_demo(() => {
-    write_busy_fleet()
-    outcome = run_command("moves demo --size big --max-moves 2")
+  with_fleet(busy_fleet(), () => {
+    outcome = run_command("moves fleet --size big --max-moves 2")
     expect (outcome.exit_code, outcome.stderr) == (0, limit_line("1 move"))
     expect outcome.stdout
       == printed("""
@@ -808,11 +805,10 @@ test "a limited plan's counts describe the moves that are printed" with scenario
 }
 
 test "a limit never leaves a move that gains nothing" with scenarios {
-  with_demo(() => {
-    write_busy_fleet()
-    expect run_command("moves demo --size big --max-moves 1 --csv")
+  with_fleet(busy_fleet(), () => {
+    expect run_command("moves fleet --size big --max-moves 1 --csv")
       == CommandResult { ..planned([]), stderr: limit_line("2 moves") }
-    short = run_command("moves demo --size big --max-moves 1 --want 1")
+    short = run_command("moves fleet --size big --max-moves 1 --want 1")
     expect short.exit_code == 4
     expect short.stderr
       == limit_line("2 moves") + "stranded: the plan reaches only 0 machines, of the 1 wanted\n"
@@ -822,36 +818,36 @@ test "a limit never leaves a move that gains nothing" with scenarios {
 }
 
 test "moves that are tried and undone use up none of the limit" with scenarios {
-  with_demo(() => {
-    hosts = [
-      "h0,east,8+8,32768+32768,500,0", "h1,east,8+8,32768+32768,500,0", "h2,east,7,32768,500,0",
-      "h3,east,8,32768,500,0", "w1,west,16,65536,500,0",
-    ]
+  hosts = [
+    "h0,east,8+8,32768+32768,500,0", "h1,east,8+8,32768+32768,500,0", "h2,east,7,32768,500,0",
+    "h3,east,8,32768,500,0", "w1,west,16,65536,500,0",
+  ]
 
-    write_fleet(hosts, [
-      "p,h0,0,1,1024,10,yes", "q,h0,1,1,1024,10,yes", "r,h0,1,2,2048,10,", "s,h1,0,1,1024,10,yes",
-      "x,h1,0,3,3072,10,", "y,h1,1,2,2048,10,", "z,h3,0,2,2048,10,",
-    ])
-    write_file("demo/sizes.csv", "{demo_sizes.lines()[0]}\neight,1,8,8192,50\n")
-    expect run_command("moves demo --size eight --max-moves 1 --cluster east --csv")
+  guests = [
+    "p,h0,0,1,1024,10,yes", "q,h0,1,1,1024,10,yes", "r,h0,1,2,2048,10,", "s,h1,0,1,1024,10,yes",
+    "x,h1,0,3,3072,10,", "y,h1,1,2,2048,10,", "z,h3,0,2,2048,10,",
+  ]
+
+  with_fleet(files_of(hosts, guests, sizes: ["eight,1,8,8192,50"], extra: "pinned"), () => {
+    expect run_command("moves fleet --size eight --max-moves 1 --cluster east --csv")
       == planned(["1,y,2,2048,east,h1,h3,0,1"])
   })
 }
 
 test "an option that is given twice is refused by name, even with the same value" with scenarios {
-  with_demo(() => {
+  with_fleet(demo, () => {
     for (command, option) in [
-      ("moves demo --size huge --max-moves 1 --max-moves 5", "--max-moves"),
-      ("moves demo --max-moves=1 --size huge --max-moves 1", "--max-moves"),
-      ("moves demo --size huge --want 1 --want 1", "--want"),
-      ("moves demo --size huge --size large", "--size"),
-      ("moves demo --size huge --cluster west --cluster west", "--cluster"),
-      ("hosts demo --cluster east --cluster west", "--cluster"),
-      ("hosts --size huge demo --size huge", "--size"),
-      ("clusters demo --size huge --size=large", "--size"),
-      ("sizes demo --csv --csv", "--csv"),
-      ("--csv sizes demo --csv", "--csv"),
-      ("--csv --csv moves demo --size huge", "--csv"),
+      ("moves fleet --size huge --max-moves 1 --max-moves 5", "--max-moves"),
+      ("moves fleet --max-moves=1 --size huge --max-moves 1", "--max-moves"),
+      ("moves fleet --size huge --want 1 --want 1", "--want"),
+      ("moves fleet --size huge --size large", "--size"),
+      ("moves fleet --size huge --cluster west --cluster west", "--cluster"),
+      ("hosts fleet --cluster east --cluster west", "--cluster"),
+      ("hosts --size huge fleet --size huge", "--size"),
+      ("clusters fleet --size huge --size=large", "--size"),
+      ("sizes fleet --csv --csv", "--csv"),
+      ("--csv sizes fleet --csv", "--csv"),
+      ("--csv --csv moves fleet --size huge", "--csv"),
     ] {
       outcome = run_command(command)
       expect (outcome.exit_code, outcome.stdout) == (2, "")
@@ -861,123 +857,121 @@ test "an option that is given twice is refused by name, even with the same value
 }
 
 test "a folder or a name that is spelled like an option doesn't repeat it" with scenarios {
-  with_demo(() => {
-    write_file("demo/sizes.csv", "{demo_sizes}--csv,1,1,1,1\n")
-    expected = run_command("hosts demo --csv --size=--csv")
+  with_fleet(demo, () => {
+    write_file("fleet/sizes.csv", "{demo.sizes}--csv,1,1,1,1\n")
+    expected = run_command("hosts fleet --csv --size=--csv")
     expect expected.exit_code == 0
-    io.rename("demo", "--csv")
+    io.rename("fleet", "--csv")
     expect run_command("hosts --csv --size=--csv -- --csv") == expected
   })
 }
 
 test "the help names the limit, and so does the message for a bad one" with scenarios {
-  with_demo(() => {
+  with_fleet(demo, () => {
     expect run_command("--help").stdout.contains("--max-moves")
     expect run_command("moves --help").stdout.contains("--max-moves N")
-    expect run_command("moves demo --size huge --max-moves 0").stderr.contains("--max-moves")
+    expect run_command("moves fleet --size huge --max-moves 0").stderr.contains("--max-moves")
   })
 }
 
 test "an unclear pin stops a plan, in any cluster, but not a report" with scenarios {
-  with_demo(() => {
-    write_fleet(
-      ["a,east,8,32768,1000,0", "b,west,8,32768,1000,0"],
-      ["g,a,0,2,8192,20,no", "gpu,b,0,2,8192,20,true"],
-    )
+  hosts = ["a,east,8,32768,1000,0", "b,west,8,32768,1000,0"]
+  guests = ["g,a,0,2,8192,20,no", "gpu,b,0,2,8192,20,true"]
+  with_fleet(files_of(hosts, guests, sizes: three_sizes, extra: "pinned"), () => {
     for options in ["--csv", "--cluster east"] {
-      expect run_command("moves demo --size big {options}")
+      expect run_command("moves fleet --size big {options}")
         == refused(1, "guests.csv:3: pinned: must be yes, no or empty")
     }
 
     for command in ["sizes", "clusters", "hosts"] {
-      expect run_command("{command} demo").exit_code == 0
+      expect run_command("{command} fleet").exit_code == 0
     }
   })
 }
 
 test "a heading `Pinned` stops a plan, but not a report" with scenarios {
-  with_demo(() => {
-    write_busy_fleet("Pinned")
+  with_fleet(busy_fleet("Pinned"), () => {
     rule = `the heading must be "pinned", in lower case and with no hidden characters`
     for options in ["", "--csv", "--cluster west"] {
-      expect run_command("moves demo --size big {options}")
+      expect run_command("moves fleet --size big {options}")
         == refused(1, "guests.csv:1: column 7: {rule}")
     }
 
-    expect run_command("sizes demo --csv") == printed("""
+    expect run_command("sizes fleet --csv") == printed("""
       size,machines,total,used,reserved,sellable,stranded,fragmentation,memory,disk,policy
       small,10,96,47,0,40,9,9,0,0,0
       big,0,96,47,0,0,49,49,0,0,0
       """)
-    for command in ["clusters", "hosts"] { expect run_command("{command} demo").exit_code == 0 }
+    for command in ["clusters", "hosts"] { expect run_command("{command} fleet").exit_code == 0 }
   })
 }
 
 const two_columns = "two columns have the same name"
 
 test "extra columns with the same heading stop no command" with scenarios {
-  with_demo(() => {
-    expected = run_command("sizes demo")
+  with_fleet(demo, () => {
+    expected = run_command("sizes fleet")
     for header in ["host,reason,note,note", "host, reason, , "] {
-      write_file("demo/maintenance.csv", "{header}\ne3,firmware update,a,b\n")
-      expect run_command("sizes demo") == expected
+      write_file("fleet/maintenance.csv", "{header}\ne3,firmware update,a,b\n")
+      expect run_command("sizes fleet") == expected
     }
   })
 }
 
 test "two columns `pinned` stop a plan, but not a report" with scenarios {
-  with_demo(() => {
-    write_busy_fleet()
-    write_file(
-      "demo/hosts.csv",
-      """
-        note,host,cluster,cores,note,memory_mib,disk_gib,reserve_percent
-        x,e1,east,16,y,65536,500,0
-        x,e2,east,16,y,65536,500,0
+  fleet = Files {
+    ..files_of(
+      guests: ["a,e1,0,4,4096,10,no,yes"],
+      sizes: ["small,1,4,4096,10", "big,1,16,16384,100"],
+      extra: "pinned,pinned",
+    ),
+    hosts: """
+      note,host,cluster,cores,note,memory_mib,disk_gib,reserve_percent
+      x,e1,east,16,y,65536,500,0
+      x,e2,east,16,y,65536,500,0
 
-        """,
-    )
-    write_file(
-      "demo/guests.csv",
-      "{demo_guests.lines()[0]},pinned,pinned\na,e1,0,4,4096,10,no,yes\n",
-    )
-    write_file("demo/maintenance.csv", "host, reason, , \ne2,firmware,a,b\n")
-    expect run_command("sizes demo --csv") == printed("""
+      """,
+    maintenance: "host, reason, , \ne2,firmware,a,b\n",
+  }
+
+  with_fleet(fleet, () => {
+    expect run_command("sizes fleet --csv") == printed("""
       size,machines,total,used,reserved,sellable,stranded,fragmentation,memory,disk,policy
       small,3,32,4,0,12,16,0,0,0,16
       big,0,32,4,0,0,28,12,0,0,16
       """)
-    for command in ["clusters", "hosts"] { expect run_command("{command} demo").exit_code == 0 }
-    expect run_command("moves demo --size big --csv") == refused(1, "guests.csv:1: {two_columns}")
+    for command in ["clusters", "hosts"] { expect run_command("{command} fleet").exit_code == 0 }
+    expect run_command("moves fleet --size big --csv") == refused(1, "guests.csv:1: {two_columns}")
   })
 }
 
 test "a control character after `pinned` doesn't let a pinned guest move" with scenarios {
-  with_demo(() => {
-    write_busy_fleet("pinned\u{7f}")
+  with_fleet(busy_fleet("pinned\u{7f}"), () => {
     rule = `the heading must be "pinned", in lower case and with no hidden characters`
-    expect run_command("moves demo --size big --csv")
+    expect run_command("moves fleet --size big --csv")
       == refused(1, "guests.csv:1: column 7: {rule}")
   })
 }
 
 test "a control character doesn't let a marked host be listed again, and sold" with scenarios {
-  with_demo(() => {
+  with_fleet(demo, () => {
     for name in ["e3\u{7f}", "e\u{1f}3\u{7f}"] {
-      write_file("demo/hosts.csv", "{demo_hosts}{name},east,32+32,131072+131072,2000,10\n")
+      write_file("fleet/hosts.csv", "{demo.hosts}{name},east,32+32,131072+131072,2000,10\n")
       expect_always_refused(`hosts.csv:9: host "e3" is listed twice`)
     }
   })
 }
 
 test "a tab or another control character doesn't split a cluster" with scenarios {
-  with_demo(() => {
-    hosts = ["e1,us east", "e2,us\teast", "e3\u{7f},us east\u{80}", "w1,west"].map(
-      host => "{host},16,65536,500,0"
-    )
-    write_fleet(hosts.map(row => row[..]), ["a,e\u{1}2,0,4,4096,10,"], marks: "e3,firmware\n")
-    write_file("demo/sizes.csv", "{demo_sizes.lines()[0]}\nsmall,1,4,4096,10\n")
-    expect run_command("clusters demo --size small --csv") == printed("""
+  hosts = [
+    "e1,us east,16,65536,500,0",
+    "e2,us\teast,16,65536,500,0",
+    "e3\u{7f},us east\u{80},16,65536,500,0",
+    "w1,west,16,65536,500,0",
+  ]
+  guests = ["a,e\u{1}2,0,4,4096,10,"]
+  with_fleet(files_of(hosts, guests, ["e3,firmware"], ["small,1,4,4096,10"], "pinned"), () => {
+    expect run_command("clusters fleet --size small --csv") == printed("""
       size,rank,cluster,machines,total,used,reserved,sellable,stranded,fragmentation,memory,disk,policy
       small,1,us east,7,48,4,0,28,16,0,0,0,16
       small,2,west,4,16,0,0,16,0,0,0,0,0
@@ -986,10 +980,11 @@ test "a tab or another control character doesn't split a cluster" with scenarios
 }
 
 test "a plan quotes names in CSV, and sends no control codes" with scenarios {
-  with_demo(() => {
-    write_fleet(["a,east,8,32768,1000,0", "b,east,2,32768,1000,0"], ["\"g,\u{1b}x\",a,0,2,1,1,"])
-    expect run_command("moves demo --size big --csv") == planned([`1,"g,x",2,1,east,a,b,0,1`])
-    expect run_command("moves demo --size big").stdout.contains(" g,x ")
+  hosts = ["a,east,8,32768,1000,0", "b,east,2,32768,1000,0"]
+  guests = ["\"g,\u{1b}x\",a,0,2,1,1,"]
+  with_fleet(files_of(hosts, guests, sizes: three_sizes, extra: "pinned"), () => {
+    expect run_command("moves fleet --size big --csv") == planned([`1,"g,x",2,1,east,a,b,0,1`])
+    expect run_command("moves fleet --size big").stdout.contains(" g,x ")
   })
 }
 
@@ -1001,7 +996,7 @@ fn expect_plan_as_modeled(
   max_moves: Int? = none,
 ) -> List<Text> {
   expected = fleet.plan(want, cluster, max_moves)
-  var command = "moves demo --size b"
+  var command = "moves fleet --size b"
   if want is some(count) { command.add(" --want {count}") }
   if cluster is some(name) { command.add(" --cluster {name}") }
   if max_moves is some(most) { command.add(" --max-moves {most}") }
@@ -1032,7 +1027,7 @@ fn expect_plan_as_modeled(
 }
 
 test "every plan agrees with a plain model" with scenarios {
-  with_demo(() => {
+  with_no_fleet(() => {
     var rng = random.new(1), rows = List<Text>()
     for _ in 0..400 {
       fleet = model.draw_crowded(edit rng)
@@ -1050,7 +1045,7 @@ test "every plan agrees with a plain model" with scenarios {
 
 test "a plan agrees with the model at every limit, and is the start of the full one"
     with scenarios {
-  with_demo(() => {
+  with_no_fleet(() => {
     var rng = random.new(3), between_steps = 0, inside_steps = 0
     for _ in 0..200 {
       fleet = model.draw_crowded(edit rng)
@@ -1081,7 +1076,7 @@ fn number_in(cell: Str) -> Int { cell.to_int() else panic("the cell holds a numb
 // Writes the moves into guests.csv, and returns what `hosts` then says that each host sells.
 fn sold_after(fleet: Model, moves: [Move]) -> Map<Text, Int> {
   write_model(fleet.after(moves))
-  outcome = run_command("hosts demo --size b --csv")
+  outcome = run_command("hosts fleet --size b --csv")
   expect outcome.exit_code == 0
   rows = outcome.stdout.lines()[1..].map(line => line.split(',').list())
   Map.of(rows, cells => ("{cells[2]}", number_in(cells[3])))
@@ -1090,7 +1085,7 @@ fn sold_after(fleet: Model, moves: [Move]) -> Map<Text, Int> {
 // This goes by what's printed, and not by how the moves were chosen. Returns how many there are.
 fn expect_safe_plan(fleet: Model, options: Str = "") -> Int {
   var done = List<Move>(), sold = sold_after(fleet, [])
-  output = run_command("moves demo --size b --csv {options}").stdout
+  output = run_command("moves fleet --size b --csv {options}").stdout
   rows = output.lines()[1..].map(line => line.split(',').list())
   for step in rows.chunks_by(cells => number_in(cells[0])) {
     first = done.size
@@ -1121,7 +1116,7 @@ fn expect_safe_plan(fleet: Model, options: Str = "") -> Int {
 }
 
 test "a plan can stop after any move, harms no host, and has no move to spare" with scenarios {
-  with_demo(() => {
+  with_no_fleet(() => {
     var rng = random.new(2), moves = 0
     for _ in 0..200 { moves += expect_safe_plan(model.draw_crowded(edit rng)) }
     expect moves >= 200
@@ -1129,7 +1124,7 @@ test "a plan can stop after any move, harms no host, and has no move to spare" w
 }
 
 test "a limited plan is as safe, and each of its steps still gains" with scenarios {
-  with_demo(() => {
+  with_no_fleet(() => {
     var rng = random.new(4), moves = 0
     for _ in 0..200 {
       most = 1 + rng.below(3)

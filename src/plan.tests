@@ -1,8 +1,8 @@
-import ./helpers { fleet_of }
+import ./helpers { files_of }
 import ./hosts { Amount }
 
-fn plan_for(host_rows: [Str], guest_rows: [Str], marked: [Str] = []) -> Plan {
-  fleet = fleet_of(host_rows, guest_rows, marked)
+fn plan_for(hosts: [Str], guests: [Str], marks: [Str] = []) -> Plan {
+  fleet = inventory.parse_fleet(files_of(hosts, guests, marks, extra: "pinned"), :with_guests)
   Plan(fleet, fleet.sizes[0])
 }
 
@@ -31,8 +31,8 @@ test "steps are numbered, and each move has the count after it" {
 }
 
 // Tries to move the only guest of host a to host b.
-fn broken_by(b: Str, guest: Str = "g,a,0,2,2,2,", marked: [Str] = []) -> BrokenRule? {
-  var plan = plan_for(["a,east,8,8,8,0", "b,{b}"], [guest], marked)
+fn broken_by(b: Str, guest: Str = "g,a,0,2,2,2,", marks: [Str] = []) -> BrokenRule? {
+  var plan = plan_for(["a,east,8,8,8,0", "b,{b}"], [guest], marks)
   plan.add_step("a", [send(0, "b")]) catch broken { return broken }
   none
 }
@@ -42,7 +42,7 @@ test "a move that breaks a rule is refused" {
   expect broken_by("east,2,2,2,0", "g,a,0,2,2,2,yes") == :pinned
   expect broken_by("east,2,2,2,0", "g,b,0,2,2,2,") == :wrong_host
   expect broken_by("west,2,2,2,0") == :other_cluster
-  expect broken_by("east,2,2,2,0", marked: [each("a", "b")]) == :maintenance
+  expect broken_by("east,2,2,2,0", marks: [each("a,", "b,")]) == :maintenance
   expect broken_by(each("east,1+2,2+2,2,0", "east,2+2,1+2,2,0", "east,2,2,1,0")) == :no_space
   expect broken_by(each("east,2,4,4,1", "east,4,2,4,1", "east,4,4,2,1")) == :takes_reserve
   expect broken_by("east,9,99,99,0") == :costs_machine

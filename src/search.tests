@@ -1,14 +1,14 @@
-import ./helpers { fleet_of }
+import ./helpers { files_of }
 
 // Each move is given as its step, its guest, where it goes and the count after it. The size has
 // 8 cores, 8 MiB and 1 GiB.
 fn moves_for(
-  host_rows: [Str],
-  guest_rows: [Str],
+  hosts: [Str],
+  guests: [Str],
   want: Int? = none,
   max_moves: Positive? = none,
 ) -> List<Text> {
-  fleet = fleet_of(host_rows, guest_rows)
+  fleet = inventory.parse_fleet(files_of(hosts, guests, extra: "pinned"), :with_guests)
   find_plan(fleet, fleet.sizes[0], want, max_moves).moves
     .map(move => { "{move.step} {move.guest.guest} {move.to} {move.machines}" })
 }

@@ -1,9 +1,9 @@
-import ./helpers { fleet_of }
+import ./helpers { files_of }
 
 // Says where a guest of the host "own" would go. The size has 8 cores, 8 MiB and 1 GiB.
 fn destination(guest: Str, others: [Str]) -> Text {
   rows = ["own,east,7+7+7,9+9+9,9,0"] + others.map(other => "{other.replace(":", ",east,")}")
-  fleet = fleet_of(rows.map(row => row[..]), ["g,own,{guest},"])
+  fleet = inventory.parse_fleet(files_of(rows.map(row => row[..]), ["g,own,{guest}"]), :with_guests)
   size = fleet.sizes[0]
   cluster = fleet.clusters[0].hosts.map(host => Vacancy(host, size))
   found = choose(cluster, 0, fleet.guests[0].row, size) else return "nowhere"
