@@ -1,16 +1,12 @@
 // These tests run the real main on a simulated machine whose folder `fleet` holds the files.
-import file_details
 import random { Rng }
-import sim
-import system
-import tasks
 import server/scenarios { CommandResult, run_command, write_file }
 import ./helpers { files_of }
 import ./inventory { Files }
 import ./model { Model, Move }
 
 const demo_folder = embed "../demo/"
-const demo = files_in(demo_folder, "")
+pub const demo = files_in(demo_folder, "")
 const crowded = files_in(demo_folder, "crowded/")
 
 fn files_in(folder: [(Str, [u8])], prefix: Str) -> Files {
@@ -22,7 +18,7 @@ fn files_in(folder: [(Str, [u8])], prefix: Str) -> Files {
   Files { hosts: texts[0], guests: texts[1], maintenance: texts[2], sizes: texts[3] }
 }
 
-fn with_fleet(fleet: Files, scene: fn()) {
+pub fn with_fleet(fleet: Files, scene: fn()) {
   scenarios.run(
     main,
     autostart: false,
@@ -37,38 +33,12 @@ fn with_fleet(fleet: Files, scene: fn()) {
 }
 
 // For a test that writes its own files.
-fn with_no_fleet(scene: fn()) { scenarios.run(main, autostart: false, scene) }
+pub fn with_no_fleet(scene: fn()) { scenarios.run(main, autostart: false, scene) }
 
-const headline = """
-  Free cores: 364 of 512, on 7 hosts.
-  Sizes are alternatives for the same cores, so don't add them. Counts after "machines" are cores.
+pub fn printed(text: Str) -> CommandResult { CommandResult { stdout: "{text}\n" } }
 
-  """
-
-fn printed(text: Str) -> CommandResult { CommandResult { stdout: "{text}\n" } }
-
-fn refused(exit_code: u8, message: Str) -> CommandResult {
+pub fn refused(exit_code: u8, message: Str) -> CommandResult {
   CommandResult { exit_code, stderr: "stranded: {message}\n" }
-}
-
-test "sizes are listed side by side, with no total" with scenarios {
-  with_fleet(demo, () => {
-    expect run_command("sizes fleet") == printed("""
-      {headline}
-      size   machines  total  used  reserved  sellable  stranded  fragmentation  memory  disk  policy
-      small        67    512   148       105       134       125              0      19    39      67
-      large         6    512   148       105        96       163             43      16    48      56
-      huge          1    512   148       105        64       195            139       0     0      56
-      """)
-  })
-}
-
-test "a reserve that guests reach into is pointed out" with scenarios {
-  with_fleet(demo, () => {
-    write_file("fleet/guests.csv", "{demo.guests}extra,n2,0,1,1,1\n")
-    expect run_command("sizes fleet").stdout.lines()[1]
-      == "Guests already use part of the reserve on 1 host."
-  })
 }
 
 test "bad or missing input prints no report" with scenarios {
@@ -80,211 +50,6 @@ test "bad or missing input prints no report" with scenarios {
       == refused(1, `maintenance.csv:2: host "e9" isn't in hosts.csv`)
     write_file("fleet/guests.csv", "")
     expect run_command("sizes fleet") == refused(1, `guests.csv: the header has no column "guest"`)
-  })
-}
-
-// Each file differs between these exports, so that a mix of them has a report of its own.
-fn write_exports(old_folder: Str, new_folder: Str) {
-  for (name, text, added) in [
-    ("hosts", demo.hosts, "w3,west,32+32,131072+131072,2000,0"),
-    ("guests", demo.guests, "new-1,w1,0,24,98304,500"),
-    ("maintenance", demo.maintenance, "w2,fan"),
-    ("sizes", demo.sizes, "tiny,1,1,1024,1"),
-  ] {
-    write_file("{old_folder}/{name}.csv", text)
-    write_file("{new_folder}/{name}.csv", "{text}{added}\n")
-  }
-}
-
-// The ways to publish an export. Each swaps the names `a` and `b`, so doing it again undoes it.
-table Publishing | folder: Str | old_folder: Str | new_folder: Str {
-  link           | "a"         | "x"             | "y"
-  link_above     | "a/fleet"   | "x/fleet"       | "y/fleet"
-  rename         | "a"         | "a"             | "b"
-  rename_above   | "a/fleet"   | "a/fleet"       | "b/fleet"
-  links_inside   | "."         | "a"             | "b"
-}
-
-fn swap_exports() { expect io.swap("a", "b") }
-
-// Waits for the `count`th file operation from now, and swaps the exports just before it. Gives up
-// if the run has ended first.
-fn swap_before_operation(count: Int) {
-  swapped = tasks.Notify.new()
-  _ = sim.pause_at_file_operation(
-    count,
-    1m,
-    () => swapped.wait(10s),
-    _ => {
-      swap_exports()
-      swapped.wake_all()
-    },
-  )
-}
-
-test "a run answers for one export or for none, whenever they are swapped" with scenarios {
-  set_time_limit(120s)
-  way = each(Publishing.all)
-  command = "{each("sizes", "clusters", "hosts", "moves --size large")} {way.folder}"
-  is_listable = each(true, false)
-  with_no_fleet(() => {
-    write_exports(way.old_folder, way.new_folder)
-    if way is :link | :link_above {
-      file_details.make_symlink("x", "a")
-      file_details.make_symlink("y", "b")
-    } else if way is :links_inside {
-      file_details.make_symlink("a/hosts.csv", "hosts.csv")
-      file_details.make_symlink("a/guests.csv", "guests.csv")
-      file_details.make_symlink("a/maintenance.csv", "maintenance.csv")
-      file_details.make_symlink("a/sizes.csv", "sizes.csv")
-    }
-
-    if not is_listable {
-      for folder in [way.old_folder, way.new_folder] {
-        file_details.chmod(system.any_path(folder), 0o111)
-      }
-    }
-
-    before = run_command(command)
-    swap_exports()
-    start = sim.file_operations()
-    after = run_command(command)
-    operations = sim.file_operations() - start
-    expect before.exit_code == 0 and after.exit_code == 0 and before != after and operations >= 4
-
-    for operation in 1..=operations {
-      for gap in 1..=operations - operation + 1 {
-        (outcome, _) = tasks.all(
-          () => run_command(command),
-          () => {
-            swap_before_operation(operation)
-            swap_before_operation(gap)  // With the last gap, they stay swapped.
-          },
-        )
-
-        if outcome != before and outcome != after {
-          expect (outcome.exit_code, outcome.stdout) == (2, "")
-        }
-      }
-    }
-  })
-}
-
-// The simulated machine's working folder is /here.
-test "a file may be a link to another in its folder, but not to one outside" with scenarios {
-  with_fleet(demo, () => {
-    expected = run_command("sizes fleet")
-    write_file("fleet/data/rows", demo.guests)
-    write_file("outside", demo.guests)
-    file_details.make_symlink("data", "fleet/latest")
-    file_details.make_symlink("fleet", "current")
-    targets: List<Path> = [
-      "data/rows", "latest/rows", "../fleet/data/rows", "/here/current/latest/rows",
-    ]
-    for target in targets {
-      io.remove("fleet/guests.csv")
-      file_details.make_symlink(target, "fleet/guests.csv")
-      for folder in ["fleet", "current", "current/", "/here/current", "current/data/.."] {
-        expect run_command("sizes {folder}") == expected
-      }
-    }
-
-    io.remove("fleet/guests.csv")
-    file_details.make_symlink("../outside", "fleet/guests.csv")
-    expect run_command("sizes fleet") == refused(2, `"fleet/guests.csv": access is denied`)
-  })
-}
-
-test "the folder needn't be one that can be listed" with scenarios {
-  with_fleet(demo, () => {
-    expected = run_command("sizes fleet")
-    file_details.chmod("fleet", 0o111)
-    expect run_command("sizes fleet") == expected
-  })
-}
-
-test "a file that isn't UTF-8 is refused" with scenarios {
-  with_fleet(demo, () => {
-    write_file("fleet/maintenance.csv", concat(["host,reason\ne1,caf", [0xe9]]))
-    expect run_command("sizes fleet") == refused(2, `"fleet/maintenance.csv": it isn't UTF-8 text`)
-  })
-}
-
-test "clusters are ranked for one size" with scenarios {
-  with_fleet(demo, () => {
-    expect run_command("clusters fleet --size large") == printed("""
-      {headline}
-      large: 16 cores and 65536 MiB on 1 socket, with 200 GiB of disk
-      rank  cluster  machines  total  used  reserved  sellable  stranded  fragmentation  memory  disk  policy
-      1     west            6    192    64        20        96        12             12       0     0       0
-      2     east            0    192    80        14         0        98             26      16     0      56
-      3     north           0    128     4        71         0        53              5       0    48       0
-      """)
-    expect run_command("clusters fleet --size Large")
-      == refused(2, `there's no size "Large" (the choices are: small, large, huge)`)
-  })
-}
-
-test "each size gets a ranking of its own" with scenarios {
-  with_fleet(demo, () => {
-    parts = ["small", "large", "huge"].map(size => {
-      run_command("clusters fleet --size {size}").stdout.replace(headline, "")
-    })
-
-    expect run_command("clusters fleet").stdout == headline + parts.join("")
-  })
-}
-
-test "hosts are listed one by one" with scenarios {
-  with_fleet(demo, () => {
-    expect run_command("hosts fleet --size large") == printed("""
-      {headline}
-      large: 16 cores and 65536 MiB on 1 socket, with 200 GiB of disk
-      cluster  host  machines  total  used  reserved  sellable  stranded  fragmentation  memory  disk  policy  note
-      east     e1           0     64    40         7         0        17             17       0     0       0
-      east     e2           0     64    32         7         0        25              9      16     0       0
-      east     e3           0     64     8         0         0        56              0       0     0      56  maintenance: firmware update
-      west     w1           4     96    16        10        64         6              6       0     0       0
-      west     w2           2     96    48        10        32         6              6       0     0       0
-      north    n1           0     64     4         7         0        53              5       0    48       0
-      north    n2           0     64     0        64         0         0              0       0     0       0
-      """)
-  })
-}
-
-test "one cluster's hosts can be shown, with their notes" with scenarios {
-  with_fleet(demo, () => {
-    write_file("fleet/guests.csv", "{demo.guests}extra,n2,0,1,1,1\n")
-    write_file("fleet/maintenance.csv", "host,reason\nn1,\n")
-    lines =
-      run_command("hosts fleet --size small --cluster north").stdout.lines().map(line => "{line}")
-    expect lines[0] == "Free cores: 123 of 128, on 2 hosts."
-    expect lines.last_items(2).map(line => line.words().list().join(" ")) == [
-      "north n1 0 64 4 0 0 60 0 0 0 60 maintenance",
-      "north n2 0 64 1 63 0 0 0 0 0 0 reserve is short",
-    ]
-
-    expect run_command("hosts fleet --cluster south")
-      == refused(2, `there's no cluster "south" (the choices are: east, west, north)`)
-  })
-}
-
-test "names and reasons can't send control codes to the terminal" with scenarios {
-  with_fleet(demo, () => {
-    write_file("fleet/sizes.csv", "{demo.sizes}a\u{1b}[2J,1,1,1,1\n")
-    write_file("fleet/hosts.csv", "{demo.hosts}h\u{1b}[2J,c\u{1b}[2J,1,1,1,0\n")
-    write_file("fleet/maintenance.csv", "host,reason\ne3,fan\u{1b}[2J\n")
-    for command in [
-      "sizes fleet",
-      "clusters fleet",
-      "hosts fleet",
-      "hosts fleet --size x",
-      "moves fleet --size x",
-    ] {
-      outcome = run_command(command)
-      shown = outcome.stdout + outcome.stderr
-      expect shown.contains("[2J") and not shown.contains("\u{1b}")
-    }
   })
 }
 
@@ -412,7 +177,7 @@ test "names that look different stay apart" with scenarios {
 }
 
 // Checks that every command refuses the fleet, whatever its options.
-fn expect_always_refused(message: Str) {
+pub fn expect_always_refused(message: Str) {
   for command in [
     "sizes fleet",
     "clusters fleet",
@@ -524,91 +289,8 @@ test "guests and sizes may differ only in case, and so may a host and a cluster"
   })
 }
 
-test "every report can be CSV, with the size on each row" with scenarios {
-  with_fleet(demo, () => {
-    counts = "machines,total,used,reserved,sellable,stranded,fragmentation,memory,disk,policy"
-    expect run_command("sizes fleet --csv") == printed("""
-      size,{counts}
-      small,67,512,148,105,134,125,0,19,39,67
-      large,6,512,148,105,96,163,43,16,48,56
-      huge,1,512,148,105,64,195,139,0,0,56
-      """)
-    expect run_command("--csv clusters fleet --size huge") == printed("""
-      size,rank,cluster,{counts}
-      huge,1,west,1,192,64,20,64,44,44,0,0,0
-      huge,2,east,0,192,80,14,0,98,42,0,0,56
-      huge,3,north,0,128,4,71,0,53,53,0,0,0
-      """)
-    write_file("fleet/maintenance.csv", "host,reason\nw2,\"fan, left\"\nw2,disk\n")
-    expect run_command("hosts fleet --cluster west --csv") == printed("""
-      size,cluster,host,{counts},note
-      small,west,w1,35,96,16,10,70,0,0,0,0,0,
-      small,west,w2,0,96,48,0,0,48,0,0,0,48,"maintenance: fan, left; disk"
-      large,west,w1,4,96,16,10,64,6,6,0,0,0,
-      large,west,w2,0,96,48,0,0,48,0,0,0,48,"maintenance: fan, left; disk"
-      huge,west,w1,1,96,16,10,64,6,6,0,0,0,
-      huge,west,w2,0,96,48,0,0,48,0,0,0,48,"maintenance: fan, left; disk"
-      """)
-  })
-}
-
-// Checks that a report is `lines` as CSV, and that its tables have the same rows.
-fn expect_report(fleet: Model, command: Str, lines: [Text]) {
-  expect run_command("{command} fleet --csv") == printed(lines.join("\n"))
-
-  tables = run_command("{command} fleet").stdout
-  expect tables.starts_with("{fleet.opening()}Sizes are alternatives")
-  var rows = List<Text>(), size = ""
-  for line in tables.lines()
-      .filter(line => not line.is_blank())[fleet.opening().lines().size + 1..] {
-    if line.cut(':') is (name, some(_)) {
-      size = "{name} "  // A table's title names the size, which CSV has on every row.
-    } else if not line.contains("machines") {
-      rows.push(size + line.words().list().join(" "))
-    }
-  }
-
-  expect rows == lines[1..].map(line => "{line.replace(",", " ").trim()}")
-}
-
-fn write_model(fleet: Model) {
+pub fn write_model(fleet: Model) {
   for (name, text) in fleet.files() { write_file("fleet/{name}", text) }
-}
-
-fn expect_as_modeled(fleet: Model) {
-  write_model(fleet)
-  if fleet.bad_file() is some(file) {
-    outcome = run_command("hosts fleet")
-    expect (outcome.exit_code, outcome.stdout) == (1, "")
-    expect outcome.stderr.starts_with("stranded: {file}:")
-  } else {
-    reports = fleet.reports()
-    expect_report(fleet, "sizes", reports.sizes)
-    expect_report(fleet, "clusters", reports.clusters)
-    expect_report(fleet, "hosts", reports.hosts)
-  }
-}
-
-test "every report agrees with a plain model" with scenarios {
-  with_no_fleet(() => {
-    var rng = random.new(1), refusals = Map<Text, Int>(), reasons = [0; 4]
-    for _ in 0..170 {
-      fleet = model.draw(edit rng)
-      expect_as_modeled(fleet)
-      if fleet.bad_file() is some(file) {
-        refusals.increment(file)
-        continue
-      }
-
-      for at, cell in fleet.reports().sizes[1].split(',').list().last_items(4) {
-        reasons[at] += Int(cell != "0")
-      }
-    }
-
-    // The fleets really do include bad ones, and each reason.
-    expect refusals["hosts.csv"] >= 10 and refusals["guests.csv"] >= 10
-    expect reasons.all(fleets => fleets >= 10)
-  })
 }
 
 const move_header = "step,guest,cores,memory_mib,cluster,from,to,socket,machines"
