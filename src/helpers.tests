@@ -1,5 +1,5 @@
 import ./hosts { Amount, Host, Percent, Pool, Socket }
-import ./inventory { Files }
+import ./inventory { Detail, Files, parse_fleet }
 import ./sizes { MachineSize, Positive }
 import ./spread { Span }
 
@@ -42,6 +42,11 @@ pub fn files_of(
 
 pub fn file_of(header: Str, rows: [Str]) -> Text {
   "{header}\n" + rows.map(row => "{row}\n").join("")
+}
+
+pub fn problem_in(input: Files, detail: Detail = :hosts_only) -> Text {
+  _ = parse_fleet(input, detail) catch e { return "{e.file}:{e.line else 0}: {e.message}" }
+  "accepted"
 }
 
 pub type Few = Int where 0 <= it <= 9

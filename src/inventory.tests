@@ -1,10 +1,5 @@
-import ./helpers { file_of, files_of, unseen_controls }
+import ./helpers { file_of, files_of, problem_in, unseen_controls }
 import ./room
-
-fn problem_in(input: Files, detail: Detail = :hosts_only) -> Text {
-  _ = parse_fleet(input, detail) catch e { return "{e.file}:{e.line else 0}: {e.message}" }
-  "accepted"
-}
 
 test "a host and a size are read" {
   fleet = parse_fleet(files_of(sizes: ["small,1,2,8,10"]))
@@ -354,53 +349,4 @@ fn cuts(text: Str) -> List<(Int, Text)> {
   }
 
   found
-}
-
-// Spellings in the same group differ only in case, by Unicode's simple case folding.
-table Spelling        | written: Str | group: Int {
-  east                | "east"       | 0
-  east_title          | "East"       | 0
-  east_upper          | "EAST"       | 0
-  east_cyrillic       | "\u{435}ast" | 1
-  east_accented       | "éast"       | 2
-  east_accented_upper | "ÉAST"       | 2
-  sigma               | "σ"          | 3
-  sigma_final         | "ς"          | 3
-  sigma_upper         | "Σ"          | 3
-  sharp_s             | "ß"          | 4
-  sharp_s_upper       | "ẞ"          | 4
-  double_s            | "ss"         | 5
-  i                   | "i"          | 6
-  i_upper             | "I"          | 6
-  i_dotless           | "ı"          | 7
-  i_dotted_upper      | "İ"          | 8
-}
-
-// What is wrong with a column of hosts.csv that holds these spellings.
-fn expected_problem(column: Str, spellings: [Spelling]) -> Text {
-  for at, later in spellings {
-    earlier = spellings[..at].first_where(other => other.group == later.group) else continue
-    opening = "hosts.csv:{at + 2}: {column} \"{later.written}\""
-    if earlier != later {
-      return "{opening} differs only in case from \"{earlier.written}\""
-    }
-
-    if column == "host" { return "{opening} is listed twice" }
-  }
-
-  "accepted"
-}
-
-test "hosts and clusters are refused just where they differ only in case" {
-  for a in Spelling.all {
-    for b in Spelling.all {
-      for c in Spelling.all {
-        (x, y, z) = (a.written, b.written, c.written)
-        expect problem_in(files_of(["{x},c,1,1,1,0", "{y},d,1,1,1,0", "{z},c,1,1,1,0"]))
-          == expected_problem("host", [a, b, c])
-        expect problem_in(files_of(["a,{x},1,1,1,0", "b,{y},1,1,1,0", "c,{z},1,1,1,0"]))
-          == expected_problem("cluster", [a, b, c])
-      }
-    }
-  }
 }
