@@ -1,4 +1,5 @@
-import ./helpers { file_of, files_of, problem_in, unseen_controls }
+import ./helpers { files_of, problem_in }
+import ./pins { with_pins }
 import ./room
 
 test "a host and a size are read" {
@@ -68,87 +69,6 @@ test "guests that exceed a socket or a disk are refused" {
     == `guests.csv:2: guest "g" uses 33 MiB of memory, but socket 1 of host "a" has only 32 left`
   expect guest_problem(["g,a,1,1,1,101"])
     == `guests.csv:2: guest "g" uses 101 GiB of disk, but host "a" has only 100 left`
-}
-
-// Has a guest for each cell of the column `pinned`, which comes first.
-fn with_pins(cells: [Str]) -> Files {
-  rows = List.filled_by(cells.size, at => "{cells[at]},g{at},a,0,1,1,1")
-  header = "pinned,guest,host,socket,cores,memory_mib,disk_gib"
-  Files { ..files_of(), guests: file_of(header, rows.map(row => row[..])) }
-}
-
-fn pins_in(input: Files) -> List<Bool> {
-  parse_fleet(input, :with_guests).guests.map(guest => guest.is_pinned)
-}
-
-expect pins_in(with_pins(["yes", "no", "", " yes ", " "])) == [true, false, false, true, false]
-expect pins_in(files_of(guests: ["g,a,0,1,1,1"])) == [false]
-
-test "any other pin is refused for a plan, and ignored for a report" {
-  input = with_pins(["no", each("true", "Yes", "y", "1", "yes\u{a0}")])
-  expect problem_in(input, :with_guests) == "guests.csv:3: pinned: must be yes, no or empty"
-  expect parse_fleet(input) == parse_fleet(with_pins(["", ""]))
-  expect parse_fleet(input).guests.is_empty()
-}
-
-test "a bad pin is reported in row order" {
-  input = with_pins(["true", "no", "\""])
-  expect problem_in(input, :with_guests) == "guests.csv:2: pinned: must be yes, no or empty"
-}
-
-// Has the headings after the usual six, and a guest with `yes` under each.
-fn with_headings(headings: [Str]) -> Files {
-  files_of(guests: ["g,a,0,1,1,1{",yes".repeat(headings.size)}"], extra: headings.join(","))
-}
-
-fn bad_heading(column: Int, line: Int = 1) -> Text {
-  rule = `the heading must be "pinned", in lower case and with no hidden characters`
-  "guests.csv:{line}: column {column}: {rule}"
-}
-
-test "a heading that is nearly `pinned` is refused for a plan, and ignored for a report" {
-  heading = each(
-    "Pinned",
-    " PINNED ",
-    "\"pinneD\"",
-    "pinned\u{a0}",
-    "\u{feff}pinned",
-    "pin\u{ad}ned",
-    "pinned\u{b}",
-    "\u{3000}Pinned\u{200b} ",
-  )
-
-  expect problem_in(with_headings([heading]), :with_guests) == bad_heading(7)
-  expect problem_in(with_headings([heading, "pinned"]), :with_guests) == bad_heading(7)
-  expect problem_in(with_headings(["pinned", heading]), :with_guests) == bad_heading(8)
-  expect parse_fleet(with_headings([heading])) == parse_fleet(with_headings(["owner"]))
-}
-
-test "no invisible control character, anywhere in `pinned`, makes it an extra column" {
-  for control in unseen_controls {
-    for at in 0..=6 {
-      heading = "{"pinned"[..at]}{control}{"pinned"[at..]}"
-      expect problem_in(with_headings([heading]), :with_guests) == bad_heading(7)
-    }
-  }
-}
-
-test "such a heading is refused with no rows, and before a bad row" {
-  header = "Pinned,guest,host,socket,cores,memory_mib,disk_gib"
-  guests = file_of(header, each([], ["yes,g,nowhere,0,1,1,1"]))
-  expect problem_in(Files { ..files_of(), guests }, :with_guests) == bad_heading(1)
-  expect problem_in(Files { ..files_of(), guests: "\n{guests}" }, :with_guests) == bad_heading(1, 2)
-}
-
-test "spaces, quotes and a byte-order mark still leave a heading `pinned`" {
-  expect pins_in(with_headings([each(" pinned\t", "\"pinned\"")])) == [true]
-  input = with_pins(["yes"])
-  expect pins_in(Files { ..input, guests: "\u{feff}{input.guests}" }) == [true]
-}
-
-test "any other heading is an extra column" {
-  heading = each("pin", "unpinned", "pinned?", "pin ned", "pínned", "PİNNED", "", "\u{200b}")
-  expect pins_in(with_headings([heading])) == [false]
 }
 
 // A heading that no file's rows need, as it may be written.
@@ -239,22 +159,6 @@ test "a column that is read is refused if it's there twice" {
     expect problem_in(Files { ..input, sizes: with_repeat(input.sizes, column) }, detail)
       == "sizes.csv:{twice}"
   }
-}
-
-test "a repeated `pinned`, or a heading like it, is refused only for a plan" {
-  for (headings, problem) in [
-    ("pinned, pinned", "guests.csv:1: two columns have the same name"),
-    ("note,note,Pinned,Pinned", bad_heading(9)),
-  ] {
-    input = with_headings(headings.split(',').list())
-    expect problem_in(input, :with_guests) == problem
-    expect problem_in(input) == "accepted"
-  }
-
-  expect problem_in(
-    Files { ..files_of(), maintenance: "host,reason,pinned,pinned,cores,cores\n" },
-    :with_guests,
-  ) == "accepted"
 }
 
 test "a host may have several marks, and a mark needs no reason" {

@@ -123,7 +123,7 @@ pub fn write_model(fleet: Model) {
 
 const move_header = "step,guest,cores,memory_mib,cluster,from,to,socket,machines"
 
-const three_sizes: [Str] = ["small,1,2,8192,20", "big,1,8,32768,100", "wide,2,16,65536,100"]
+pub const three_sizes: [Str] = ["small,1,2,8192,20", "big,1,8,32768,100", "wide,2,16,65536,100"]
 
 fn planned(rows: [Str]) -> CommandResult {
   CommandResult { stdout: "{move_header}\n" + rows.map(row => "{row}\n").join("") }
@@ -240,7 +240,7 @@ test "a plan needs a size, and a count and a cluster that make sense" with scena
 }
 
 // The full plan for "big" has steps of 2 moves, 1 move and 1 move.
-fn busy_fleet(pin_heading: Str = "pinned") -> Files {
+pub fn busy_fleet(pin_heading: Str = "pinned") -> Files {
   files_of(
     hosts: [
       "e1,east,16,65536,500,0", "e2,east,16,65536,500,0", "e3,east,16,65536,500,0",
@@ -384,40 +384,6 @@ test "the help names the limit, and so does the message for a bad one" with scen
   })
 }
 
-test "an unclear pin stops a plan, in any cluster, but not a report" with scenarios {
-  hosts = ["a,east,8,32768,1000,0", "b,west,8,32768,1000,0"]
-  guests = ["g,a,0,2,8192,20,no", "gpu,b,0,2,8192,20,true"]
-  with_fleet(files_of(hosts, guests, sizes: three_sizes, extra: "pinned"), () => {
-    for options in ["--csv", "--cluster east"] {
-      expect run_command("moves fleet --size big {options}")
-        == refused(1, "guests.csv:3: pinned: must be yes, no or empty")
-    }
-
-    for command in ["sizes", "clusters", "hosts"] {
-      expect run_command("{command} fleet").exit_code == 0
-    }
-  })
-}
-
-test "a heading `Pinned` stops a plan, but not a report" with scenarios {
-  with_fleet(busy_fleet("Pinned"), () => {
-    rule = `the heading must be "pinned", in lower case and with no hidden characters`
-    for options in ["", "--csv", "--cluster west"] {
-      expect run_command("moves fleet --size big {options}")
-        == refused(1, "guests.csv:1: column 7: {rule}")
-    }
-
-    expect run_command("sizes fleet --csv") == printed("""
-      size,machines,total,used,reserved,sellable,stranded,fragmentation,memory,disk,policy
-      small,10,96,47,0,40,9,9,0,0,0
-      big,0,96,47,0,0,49,49,0,0,0
-      """)
-    for command in ["clusters", "hosts"] { expect run_command("{command} fleet").exit_code == 0 }
-  })
-}
-
-const two_columns = "two columns have the same name"
-
 test "extra columns with the same heading stop no command" with scenarios {
   with_fleet(demo, () => {
     expected = run_command("sizes fleet")
@@ -425,41 +391,6 @@ test "extra columns with the same heading stop no command" with scenarios {
       write_file("fleet/maintenance.csv", "{header}\ne3,firmware update,a,b\n")
       expect run_command("sizes fleet") == expected
     }
-  })
-}
-
-test "two columns `pinned` stop a plan, but not a report" with scenarios {
-  fleet = Files {
-    ..files_of(
-      guests: ["a,e1,0,4,4096,10,no,yes"],
-      sizes: ["small,1,4,4096,10", "big,1,16,16384,100"],
-      extra: "pinned,pinned",
-    ),
-    hosts: """
-      note,host,cluster,cores,note,memory_mib,disk_gib,reserve_percent
-      x,e1,east,16,y,65536,500,0
-      x,e2,east,16,y,65536,500,0
-
-      """,
-    maintenance: "host, reason, , \ne2,firmware,a,b\n",
-  }
-
-  with_fleet(fleet, () => {
-    expect run_command("sizes fleet --csv") == printed("""
-      size,machines,total,used,reserved,sellable,stranded,fragmentation,memory,disk,policy
-      small,3,32,4,0,12,16,0,0,0,16
-      big,0,32,4,0,0,28,12,0,0,16
-      """)
-    for command in ["clusters", "hosts"] { expect run_command("{command} fleet").exit_code == 0 }
-    expect run_command("moves fleet --size big --csv") == refused(1, "guests.csv:1: {two_columns}")
-  })
-}
-
-test "a control character after `pinned` doesn't let a pinned guest move" with scenarios {
-  with_fleet(busy_fleet("pinned\u{7f}"), () => {
-    rule = `the heading must be "pinned", in lower case and with no hidden characters`
-    expect run_command("moves fleet --size big --csv")
-      == refused(1, "guests.csv:1: column 7: {rule}")
   })
 }
 
