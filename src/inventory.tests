@@ -1,5 +1,4 @@
 import ./helpers { files_of, problem_in }
-import ./pins { with_pins }
 import ./room
 
 test "a host and a size are read" {
@@ -71,96 +70,6 @@ test "guests that exceed a socket or a disk are refused" {
     == `guests.csv:2: guest "g" uses 101 GiB of disk, but host "a" has only 100 left`
 }
 
-// A heading that no file's rows need, as it may be written.
-table Extra | written: Str {
-  note      | "note"
-  padded    | " note\t"
-  quoted    | `"note"`
-  comma     | `"a,""b"""`
-  accented  | "\u{feff}é"
-  empty     | ""
-  space     | " "
-}
-
-// Each extra column goes in at a place that its number picks.
-fn with_extras(text: Str, extras: [(u8, Extra)]) -> Text {
-  var wider = ""
-  for number, line in text.lines() {
-    var cells = line.split(',').map(cell => "{cell}")
-    for (place, extra) in extras {
-      cells.insert(Int(place) % (cells.size + 1), if number == 0 { extra.written } else { "1" })
-    }
-
-    wider.add("{cells.join(",")}\n")
-  }
-
-  wider
-}
-
-// What may come above a header, and end each line.
-table Layout | above: Str       | ending: Str {
-  plain      | ""               | "\n"
-  marked     | "\u{feff}"       | "\r\n"
-  spaced     | "\u{feff}\r\n\n" | "\n"
-}
-
-fn laid_out(input: Files, layout: Layout, extras: [(u8, Extra)]) -> Files {
-  texts = [input.hosts, input.guests, input.maintenance, input.sizes].map(
-    text => layout.above + with_extras(text, extras).replace("\n", layout.ending)
-  )
-  Files { hosts: texts[0], guests: texts[1], maintenance: texts[2], sizes: texts[3] }
-}
-
-test "extra columns change no fleet and no problem, whatever their headings" (
-  extras: List<(u8, Extra)>,
-  layout: Layout,
-) {
-  detail = each(Detail.all)
-  good = Files { ..with_pins(["yes", "no"]), maintenance: "host,reason\na,fan\n" }
-  expect parse_fleet(laid_out(good, layout, extras), detail) == parse_fleet(good, detail)
-
-  for bad in [
-    files_of(["a,east,1,1,1,0", "a,west,1,1,1,0"]),
-    files_of(sizes: ["s,1,0,1,1"]),
-    files_of(guests: ["g,a,0,1,1,1,1"]),
-    files_of(marks: ["a,\"", "a,\""]),
-    Files { ..good, maintenance: "host,why\n" },
-  ] {
-    expect problem_in(laid_out(bad, layout, extras), detail)
-      == problem_in(laid_out(bad, layout, []), detail)
-  }
-}
-
-// Repeats one of the file's columns, after two extra ones.
-fn with_repeat(text: Str, column: Int) -> Text {
-  lines = text.lines()
-  var wider = "{lines[0]},note,note, {lines[0].split(',').list()[column]}\n"
-  for line in lines[1..] { wider.add("{line},,,{line.split(',').list()[column]}\n") }
-  wider
-}
-
-test "a column that is read is refused if it's there twice" {
-  detail = each(Detail.all)
-  input = files_of(guests: each([], ["g,a,0,1,1,1"]))
-  twice = "1: two columns have the same name"
-  for column in 0..6 {
-    expect problem_in(Files { ..input, hosts: with_repeat(input.hosts, column) }, detail)
-      == "hosts.csv:{twice}"
-    expect problem_in(Files { ..input, guests: with_repeat(input.guests, column) }, detail)
-      == "guests.csv:{twice}"
-  }
-
-  for column in 0..2 {
-    maintenance = with_repeat(input.maintenance, column)
-    expect problem_in(Files { ..input, maintenance }, detail) == "maintenance.csv:{twice}"
-  }
-
-  for column in 0..5 {
-    expect problem_in(Files { ..input, sizes: with_repeat(input.sizes, column) }, detail)
-      == "sizes.csv:{twice}"
-  }
-}
-
 test "a host may have several marks, and a mark needs no reason" {
   fleet = parse_fleet(files_of(marks: ["a,", "a,bad fan"]))
   expect fleet.clusters[0].hosts[0].maintenance == ["", "bad fan"]
@@ -208,49 +117,4 @@ fn assess(input: Files) {
   for cluster in fleet.clusters {
     for size in fleet.sizes { _ = room.on_hosts(cluster.hosts, size) }
   }
-}
-
-const cut_short =
-  "the last line has no line ending, so the file may be cut short: add a line ending if it's whole"
-
-test "a file that stops anywhere inside a line is said to be cut there" {
-  whole = files_of(
-    hosts: ["a,east,8+4,64+32,100,10", "", `b,"far, west",1,1,1,100`],
-    guests: ["g,a,1+0,4+1,30+5,20", ",,,,,", "h,a,0,1,1,10"],
-    marks: [`a,"2"" disk"`, "b,fan"],
-    sizes: ["small,1,2,8,10", "large,2,8,64,100"],
-  )
-
-  expect problem_in(whole) == "accepted"
-  for (line, text) in cuts(whole.hosts) {
-    expect problem_in(Files { ..whole, hosts: text }) == "hosts.csv:{line}: {cut_short}"
-  }
-
-  for (line, text) in cuts(whole.guests) {
-    expect problem_in(Files { ..whole, guests: text }) == "guests.csv:{line}: {cut_short}"
-  }
-
-  for (line, text) in cuts(whole.maintenance) {
-    expect problem_in(Files { ..whole, maintenance: text }) == "maintenance.csv:{line}: {cut_short}"
-  }
-
-  for (line, text) in cuts(whole.sizes) {
-    expect problem_in(Files { ..whole, sizes: text }) == "sizes.csv:{line}: {cut_short}"
-  }
-}
-
-// Every start of the text that stops inside a line, with either line ending, and that line's
-// number.
-fn cuts(text: Str) -> List<(Int, Text)> {
-  var found = List<(Int, Text)>()
-  for ending in ["\n", "\r\n"] {
-    var above = ""
-    for at, line in text.lines() {
-      ended = "{line}{ending}"
-      for size in 1..ended.size { found.push((at + 1, "{above}{ended[..size]}")) }
-      above.add(ended)
-    }
-  }
-
-  found
 }

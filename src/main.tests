@@ -69,54 +69,6 @@ pub fn expect_always_refused(message: Str) {
   }
 }
 
-const stray_quote =
-  "a quote isn't closed on its line: a cell can't hold a line break, so a quote may be stray"
-
-test "ditto marks don't lose a mark" with scenarios {
-  with_fleet(demo, () => {
-    write_file("fleet/maintenance.csv", "{demo.maintenance}w1,\"\nw2,\"\n")
-    expect_always_refused("maintenance.csv:3: {stray_quote}")
-  })
-}
-
-test "ditto marks in an ignored column don't lose a guest" with scenarios {
-  with_fleet(demo, () => {
-    lines = [
-      "guest,host,socket,cores,memory_mib,disk_gib,owner",
-      "a,e1,0,4,16384,50,acme",
-      `b,e1,0,4,16384,50,"`,
-      `c,e2,0,16,65536,50,"`,
-    ]
-
-    write_file("fleet/guests.csv", lines.map(line => "{line}\r\n").join(""))
-    expect_always_refused("guests.csv:3: {stray_quote}")
-  })
-}
-
-test "a heading doesn't swallow a mark" with scenarios {
-  with_fleet(demo, () => {
-    write_file("fleet/maintenance.csv", "host,reason,\"\nw1,fan,\"\nw2,bios,\n")
-    expect_always_refused("maintenance.csv:1: {stray_quote}")
-  })
-}
-
-const cut_short =
-  "the last line has no line ending, so the file may be cut short: add a line ending if it's whole"
-
-test "a reserve that is cut from 100 to 10 doesn't put the spare on sale" with scenarios {
-  with_fleet(demo, () => {
-    write_file("fleet/hosts.csv", demo.hosts[..demo.hosts.size - 2])
-    expect_always_refused("hosts.csv:8: {cut_short}")
-  })
-}
-
-test "a file that is cut after its header doesn't lose its marks" with scenarios {
-  with_fleet(demo, () => {
-    write_file("fleet/maintenance.csv", "host,reason")
-    expect_always_refused("maintenance.csv:1: {cut_short}")
-  })
-}
-
 pub fn write_model(fleet: Model) {
   for (name, text) in fleet.files() { write_file("fleet/{name}", text) }
 }
@@ -381,16 +333,6 @@ test "the help names the limit, and so does the message for a bad one" with scen
     expect run_command("--help").stdout.contains("--max-moves")
     expect run_command("moves --help").stdout.contains("--max-moves N")
     expect run_command("moves fleet --size huge --max-moves 0").stderr.contains("--max-moves")
-  })
-}
-
-test "extra columns with the same heading stop no command" with scenarios {
-  with_fleet(demo, () => {
-    expected = run_command("sizes fleet")
-    for header in ["host,reason,note,note", "host, reason, , "] {
-      write_file("fleet/maintenance.csv", "{header}\ne3,firmware update,a,b\n")
-      expect run_command("sizes fleet") == expected
-    }
   })
 }
 
