@@ -1,6 +1,9 @@
 import random
 import server/scenarios { run_command, write_file }
-import ./main { demo, printed, refused, with_fleet, with_no_fleet, write_model }
+import ./helpers { files_of }
+import ./main {
+  crowded, demo, planned, printed, refused, three_sizes, with_fleet, with_no_fleet, write_model,
+}
 import ./model { Model }
 
 const opening = """
@@ -132,6 +135,34 @@ test "every report can be CSV, with the size on each row" with scenarios {
       huge,west,w1,1,96,16,10,64,6,6,0,0,0,
       huge,west,w2,0,96,48,0,0,48,0,0,0,48,"maintenance: fan, left; disk"
       """)
+  })
+}
+
+test "a plan shows its moves, and what it does to every size" with scenarios {
+  with_fleet(crowded, () => {
+    expect run_command("moves fleet --size huge") == printed("""
+      The plan has 2 moves. 1 guest is pinned.
+
+      huge: 64 cores and 262144 MiB on 2 sockets, with 800 GiB of disk
+      step  guest    cores  memory_mib  cluster  from  to  socket  machines
+      1     db-1        24       98304  west     w2    w3  0+1            0
+      1     cache-1     14       57344  west     w2    w1  0              1
+
+      Machines for sale. Sizes are alternatives for the same cores, so don't add them.
+      size   before  after
+      small      69     69
+      large       7      6
+      huge        0      1
+      """)
+  })
+}
+
+test "a plan quotes names in CSV, and sends no control codes" with scenarios {
+  hosts = ["a,east,8,32768,1000,0", "b,east,2,32768,1000,0"]
+  guests = ["\"g,\u{1b}x\",a,0,2,1,1,"]
+  with_fleet(files_of(hosts, guests, sizes: three_sizes, extra: "pinned"), () => {
+    expect run_command("moves fleet --size big --csv") == planned([`1,"g,x",2,1,east,a,b,0,1`])
+    expect run_command("moves fleet --size big").stdout.contains(" g,x ")
   })
 }
 

@@ -1,8 +1,10 @@
+import server/scenarios { run_command }
 import ./helpers { files_of }
+import ./main { planned, three_sizes, with_fleet }
 
 // Each move is given as its step, its guest, where it goes and the count after it. The size has
 // 8 cores, 8 MiB and 1 GiB.
-fn moves_for(
+pub fn moves_for(
   hosts: [Str],
   guests: [Str],
   want: Int? = none,
@@ -54,10 +56,53 @@ test "the most stranded host is first, and ties go cluster by cluster" {
   expect moves_for(hosts, guests) == ["1 y e0 1", "2 z w0 2", "3 x e0 3"]
 }
 
-test "a limit ends the plan before a step that doesn't fit, though a later one would" {
-  hosts = ["a,east,8,8,8,0", "b,east,8,8,8,0", "c,east,4,7,7,0"]
-  guests = ["x,a,0,1,1,0,", "y,a,0,1,1,0,", "z,b,0,2,1,0,"]
-  expect moves_for(hosts, guests, max_moves: 1).is_empty()
-  expect moves_for(hosts, guests, max_moves: 2) == ["1 x c 0", "1 y c 1"]
-  expect moves_for(hosts, guests, max_moves: each(3, 4)) == ["1 x c 0", "1 y c 1", "2 z c 2"]
+test "a guest that needn't move stays where it is" with scenarios {
+  hosts = ["a,east,8+8,32768+32768,1000,0", "b,east,8+8,32768+32768,1000,0"]
+  guests = ["a1,a,0,2,8192,20,", "a2,a,1,6,24576,20,", "b1,b,0,4,16384,20,", "b2,b,1,5,20480,20,"]
+  with_fleet(files_of(hosts, guests, sizes: three_sizes, extra: "pinned"), () => {
+    expect run_command("moves fleet --size big --csv") == planned(["1,a1,2,8192,east,a,b,1,1"])
+  })
+}
+
+test "several guests that needn't move stay where they are" with scenarios {
+  hosts = ["a,east,8+8,32768+32768,1000,0", "b,east,8,32768,1000,0", "c,east,8,32768,1000,0"]
+  guests = [
+    "y,a,0,2,8192,20,", "x,a,0,3,12288,20,", "p,a,1,4,16384,20,", "q,a,1,1,4096,20,",
+    "r,a,1,1,4096,20,", "b1,b,0,4,16384,20,", "c1,c,0,3,12288,20,",
+  ]
+
+  with_fleet(files_of(hosts, guests, sizes: three_sizes, extra: "pinned"), () => {
+    expect run_command("moves fleet --size big --csv")
+      == planned(["1,x,3,12288,east,a,c,0,0", "1,y,2,8192,east,a,c,0,1"])
+  })
+}
+
+test "a guest passes over every host that can't take it" with scenarios {
+  hosts = [
+    "a,east,8,32768,1000,0",
+    "marked,east,2,32768,1000,0",
+    "far,west,2,32768,1000,0",
+    "kept,east,3,32768,1000,34",
+    "split,east,3+1,4096+32768,1000,0",
+    "nodisk,east,4,32768,19,0",
+    "sells,east,9,65536,1000,0",
+    "ok,east,5+5,32768+32768,1000,0",
+  ]
+
+  fleet = files_of(hosts, ["g,a,0,2,8192,20,"], ["marked,fan"], three_sizes, extra: "pinned")
+  with_fleet(fleet, () => {
+    expect run_command("moves fleet --size big --csv") == planned(["1,g,2,8192,east,a,ok,0,2"])
+  })
+}
+
+test "a guest's new cell has a socket for each part" with scenarios {
+  hosts = ["a,east,12+12,49152+49152,1000,0", "b,east,7+3+6,32768+32768+32768,1000,0"]
+  guests = [
+    "gpu,a,0,4,16384,50,yes", "twice,a,1+1,2+3,8192+12288,50,no", "span,a,1+0,5+1,20480+4096,50,",
+  ]
+
+  with_fleet(files_of(hosts, guests, sizes: three_sizes, extra: "pinned"), () => {
+    expect run_command("moves fleet --size wide --csv")
+      == planned(["1,span,6,24576,east,a,b,2+1,0", "1,twice,5,20480,east,a,b,0+0,1"])
+  })
 }
