@@ -125,3 +125,38 @@ test "moves that are tried and undone use up none of the limit" with scenarios {
       == planned(["1,y,2,2048,east,h1,h3,0,1"])
   })
 }
+
+test "the message about --want has no commas in its numbers" with scenarios {
+  fleet = files_of(hosts: ["a,east,1200000,1200000,0,0"], sizes: ["vast,1,1000,1000,0"])
+
+  with_fleet(fleet, () => {
+    outcome = run_command("moves fleet --size vast --want 2000")
+    expect (outcome.exit_code, outcome.stderr)
+      == (4, "stranded: the plan reaches only 1200 machines, of the 2000 wanted\n")
+    expect outcome.stdout
+      == printed("""
+        The plan has 0 moves. 0 guests are pinned.
+
+        vast: 1,000 cores and 1000 MiB on 1 socket, with 0 GiB of disk
+        step  guest  cores  memory_mib  cluster  from  to  socket  machines
+
+        Machines for sale. Sizes are alternatives for the same cores, so don't add them.
+        size  before  after
+        vast    1200   1200
+        """).stdout
+  })
+}
+
+test "nor has the message about --max-moves" with scenarios {
+  guests = List.filled_by(1000, number => "g{number},a,0,1,1,0")
+  fleet = files_of(
+    hosts: ["a,east,1000,1000,0,0", "b,east,999+999,999+999,0,0"],
+    guests: guests.map(row => row[..]),
+    sizes: ["vast,1,1000,1000,0"],
+  )
+
+  with_fleet(fleet, () => {
+    expect run_command("moves fleet --size vast --max-moves 999 --csv")
+      == CommandResult { ..planned([]), stderr: limit_line("1000 moves") }
+  })
+}

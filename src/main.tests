@@ -85,7 +85,7 @@ pub fn expect_always_refused(message: Str) {
   }
 }
 
-// ## The command line
+// ## The command line, and which problem is reported
 
 test "bad or missing input prints no report" with scenarios {
   with_fleet(demo, () => {
@@ -96,6 +96,41 @@ test "bad or missing input prints no report" with scenarios {
       == refused(1, `maintenance.csv:2: host "e9" isn't in hosts.csv`)
     write_file("fleet/guests.csv", "")
     expect run_command("sizes fleet") == refused(1, `guests.csv: the header has no column "guest"`)
+  })
+}
+
+test "a bad guest is reported before a bad mark, and before there being no size" with scenarios {
+  fleet = files_of(
+    hosts: ["a,east,8+4,64+32,100,0"],
+    guests: ["g,a,1,3,1,1", "h,a,0+1,1+2,1+1,1"],
+    marks: ["nowhere,fan"],
+    sizes: [],
+  )
+
+  with_fleet(fleet, () => {
+    expect run_command("sizes fleet") == refused(
+      1,
+      `guests.csv:3: guest "h" uses 2 cores, but socket 1 of host "a" has only 1 left`,
+    )
+  })
+}
+
+test "a missing file is reported before a bad row" with scenarios {
+  fleet = files_of(hosts: ["a,east,8,8,8,101"], sizes: ["s,1,1,1,1"])
+
+  with_fleet(fleet, () => {
+    io.remove("fleet/maintenance.csv")
+    expect run_command("hosts fleet")
+      == refused(2, `"fleet/maintenance.csv": no such file or folder`)
+  })
+}
+
+test "an unknown size is reported before an unknown cluster" with scenarios {
+  with_fleet(files_of(sizes: ["large,1,16,65536,100", "tiny,1,1,1024,0"]), () => {
+    for command in ["moves", "hosts"] {
+      expect run_command("{command} fleet --cluster south --size huge")
+        == refused(2, `there's no size "huge" (the choices are: large, tiny)`)
+    }
   })
 }
 

@@ -24,6 +24,29 @@ test "sizes are listed side by side, with no total" with scenarios {
   })
 }
 
+test "each reason is counted, and a size that needs no disk escapes that one" with scenarios {
+  fleet = files_of(
+    hosts: [
+      "a,east,12+12,99999+99999,1000,0", "b,east,32,98304,1000,0", "c,west,32,131072,199,0",
+      "d,west,32,131072,1000,10", "e,west,20,131072,1000,50",
+    ],
+    guests: ["g,e,0,17,1024,10"],
+    sizes: ["large,1,16,65536,100", "tiny,1,1,1024,0"],
+  )
+
+  with_fleet(fleet, () => {
+    expect run_command("sizes fleet") == printed("""
+      Free cores: 123 of 140, on 5 hosts.
+      Guests already use part of the reserve on 1 host.
+      Sizes are alternatives for the same cores, so don't add them. Counts after "machines" are cores.
+
+      size   machines  total  used  reserved  sellable  stranded  fragmentation  memory  disk  policy
+      large         3    140    17         7        48        68             24      16    16      12
+      tiny        116    140    17         7       116         0              0       0     0       0
+      """)
+  })
+}
+
 test "a reserve that guests reach into is pointed out" with scenarios {
   with_fleet(demo, () => {
     write_file("fleet/guests.csv", "{demo.guests}extra,n2,0,1,1,1\n")
@@ -54,6 +77,33 @@ test "each size gets a ranking of its own" with scenarios {
     })
 
     expect run_command("clusters fleet").stdout == opening + parts.join("")
+  })
+}
+
+test "clusters that tie are ranked in byte order, and scraps rank last for a big size"
+    with scenarios {
+  fleet = files_of(
+    hosts: ["s1,scraps,15+15+15,99+99+99,10,0", "t1,alpha,16,99,10,0", "t2,Zeta,16,99,10,0"],
+    sizes: ["one,1,1,1,0", "big,1,16,16,1"],
+  )
+
+  with_fleet(fleet, () => {
+    expect run_command("clusters fleet") == printed("""
+      Free cores: 77 of 77, on 3 hosts.
+      Sizes are alternatives for the same cores, so don't add them. Counts after "machines" are cores.
+
+      one: 1 core and 1 MiB on 1 socket, with 0 GiB of disk
+      rank  cluster  machines  total  used  reserved  sellable  stranded  fragmentation  memory  disk  policy
+      1     scraps         45     45     0         0        45         0              0       0     0       0
+      2     Zeta           16     16     0         0        16         0              0       0     0       0
+      3     alpha          16     16     0         0        16         0              0       0     0       0
+
+      big: 16 cores and 16 MiB on 1 socket, with 1 GiB of disk
+      rank  cluster  machines  total  used  reserved  sellable  stranded  fragmentation  memory  disk  policy
+      1     Zeta            1     16     0         0        16         0              0       0     0       0
+      2     alpha           1     16     0         0        16         0              0       0     0       0
+      3     scraps          0     45     0         0         0        45             45       0     0       0
+      """)
   })
 }
 
@@ -88,6 +138,32 @@ test "one cluster's hosts can be shown, with their notes" with scenarios {
 
     expect run_command("hosts fleet --cluster south")
       == refused(2, `there's no cluster "south" (the choices are: east, west, north)`)
+  })
+}
+
+test "a note joins a host's reasons, and shows a short reserve of disk" with scenarios {
+  fleet = files_of(
+    hosts: [
+      "a,east,8+8+8,99+99+99,100,0", "w,west,64,999,100,0", "b,east,8+8,99+99,100,0",
+      "c,east,8+8,99+99,100,25",
+    ],
+    guests: ["g,c,0,0,1,80"],
+    marks: ["b,fan\u{1b}[2J", "b,", "b,disk"],
+    sizes: ["small,1,1,1,1", "pa\u{1b}ir,2,8,8,0"],
+  )
+
+  with_fleet(fleet, () => {
+    expect run_command("hosts fleet --cluster east --size pair") == printed("""
+      Free cores: 56 of 56, on 3 hosts.
+      Guests already use part of the reserve on 1 host.
+      Sizes are alternatives for the same cores, so don't add them. Counts after "machines" are cores.
+
+      pair: 8 cores and 8 MiB on 2 sockets, with 0 GiB of disk
+      cluster  host  machines  total  used  reserved  sellable  stranded  fragmentation  memory  disk  policy  note
+      east     a            3     24     0         0        24         0              0       0     0       0
+      east     b            0     16     0         0         0        16              0       0     0      16  maintenance: fan\u{fffd}[2J; disk
+      east     c            1     16     0         4         8         4              0       0     0       4  reserve is short
+      """)
   })
 }
 

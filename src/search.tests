@@ -95,6 +95,21 @@ test "a guest passes over every host that can't take it" with scenarios {
   })
 }
 
+test "a host that is short of its reserve of disk takes only a guest that uses none"
+    with scenarios {
+  fleet = files_of(
+    hosts: ["a,east,8,8192,100,0", "b,east,8,8192,100,25", "c,east,7,8192,100,0"],
+    guests: ["x,a,0,2,1024,1,", "y,a,0,1,1024,0,no", "p,b,0,4,1024,90,yes"],
+    sizes: ["big,1,8,8192,10"],
+    extra: "pinned",
+  )
+
+  with_fleet(fleet, () => {
+    expect run_command("moves fleet --size big --csv")
+      == planned(["1,x,2,1024,east,a,c,0,0", "1,y,1,1024,east,a,b,0,1"])
+  })
+}
+
 test "a guest's new cell has a socket for each part" with scenarios {
   hosts = ["a,east,12+12,49152+49152,1000,0", "b,east,7+3+6,32768+32768+32768,1000,0"]
   guests = [
