@@ -1,7 +1,7 @@
 // How many machines of one size fit on one host.
 import ./hosts { Host, Socket }
 import ./layouts { Layout }
-import ./rules { Limit, can_place, fits, fits_up_to, holds, is_allowed, is_placement }
+import ./rules { Limit, can_place, fits_up_to, holds, is_allowed, is_placement }
 import ./sizes { MachineSize }
 import ./spread
 

@@ -1,5 +1,6 @@
 import ./hosts { Amount, Host, Percent, Pool, Socket }
-import ./inventory { Detail, Files, parse_fleet }
+import ./inventory { Detail, parse_fleet }
+import ./records { Files }
 import ./sizes { MachineSize, Positive }
 import ./spread { Span }
 

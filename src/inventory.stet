@@ -1,28 +1,18 @@
 // Turns the four input files into a fleet, and refuses any that contradict each other.
-import csv
 import unicode
-import ./hosts { Amount, Host, Overcommitted, Percent, Pool, Resource, Socket }
+import ./fleet { Cluster, Fleet, Guest, Member }
+import ./hosts { Host, Overcommitted, Pool, Socket }
 import ./listing { Listing, are_listed_sizes, has_no_slip_in_case, is_within, listed_in, share }
 import ./names { Name, plain_spelling }
+import ./records { Files, GuestRow, HostRow, MarkRow, SizeRow }
 import ./rows { BadInput, BadRow, open_rows, rows_in }
-import ./sizes { MachineSize, Positive, splits_evenly }
-import ./spread { Span }
-
-// The text of each file.
-pub data Files { hosts: Text, guests: Text, maintenance: Text, sizes: Text }
-
-pub data Cluster { name: Name, hosts: List<Host> }
-
-pub data Guest { row: GuestRow, is_pinned: Bool }
-
-// Everything is in the order in which the files first name it.
-pub data Fleet { clusters: List<Cluster>, sizes: List<MachineSize>, guests: List<Guest> }
+import ./sizes { MachineSize, splits_evenly }
 
 // The reports need only what's used on each host, so they keep no guests and ignore `pinned`.
 pub type Detail = hosts_only | with_guests
 
 pub fn parse_fleet(take files: Files, detail: Detail = :hosts_only) -> Fleet {
-  spec tidy = (old files).without_repeated_extras(detail)
+  spec tidy = without_repeated_extras(old files, detail)
 
   // Files that contradict each other never give a fleet.
   claim if succeeds { listed_in(tidy).is_consistent() }
@@ -36,113 +26,23 @@ pub fn parse_fleet(take files: Files, detail: Detail = :hosts_only) -> Fleet {
     result.guests.map(guest => guest.row) == listed_in(tidy).guests
   }
 
-  texts = files.without_repeated_extras(detail)
+  texts = without_repeated_extras(files, detail)
   (roster, guests) = read_roster(texts, detail)
   Fleet { clusters: into_clusters(roster), sizes: parse_sizes(texts.sizes), guests }
 }
 
-fn Files.without_repeated_extras(take self, detail: Detail) -> Files {
+fn without_repeated_extras(take files: Files, detail: Detail) -> Files {
   pins: List<Text> = if detail == :with_guests { ["pinned"] } else { [] }
   Files {
-    hosts: rows.without_repeated_extras<HostRow>(@hosts),
-    guests: rows.without_repeated_extras<GuestRow>(@guests, pins),
-    maintenance: rows.without_repeated_extras<MarkRow>(@maintenance),
-    sizes: rows.without_repeated_extras<SizeRow>(@sizes),
+    hosts: rows.without_repeated_extras<HostRow>(files.hosts),
+    guests: rows.without_repeated_extras<GuestRow>(files.guests, pins),
+    maintenance: rows.without_repeated_extras<MarkRow>(files.maintenance),
+    sizes: rows.without_repeated_extras<SizeRow>(files.sizes),
   }
 }
-
-// `kind` is what was asked for, such as "size".
-pub data UnknownName { kind: Text, name: Name, choices: List<Name> }
-
-pub fn UnknownName.describe(self) -> Text {
-  choices = @choices.map(choice => Text(choice)).join(", ")
-  "there's no {@kind} \"{@name}\" (the choices are: {choices})"
-}
-
-pub fn Fleet.size_named(self, name: Name) -> MachineSize {
-  @sizes.first_where(size => size.name == name)
-    else fail UnknownName { kind: "size", name, choices: @sizes.map(size => size.name) }
-}
-
-pub fn Fleet.keep_only_size(edit self, name: Name) {
-  claim succeeds == (old @sizes).any(size => size.name == name)
-  claim if succeeds { @sizes == (old @sizes).filter(size => size.name == name) }
-  claim @clusters == old @clusters
-
-  _ = @size_named(name)
-  @sizes.retain(size => size.name == name)
-}
-
-pub fn Fleet.keep_only_cluster(edit self, name: Name) {
-  claim succeeds == (old @clusters).any(cluster => cluster.name == name)
-  claim if succeeds {
-    @clusters == (old @clusters).filter(cluster => cluster.name == name)
-  }
-
-  claim @sizes == old @sizes, @guests == old @guests
-
-  choices = @clusters.map(cluster => cluster.name)
-  if not choices.has(name) { fail UnknownName { kind: "cluster", name, choices } }
-  @clusters.retain(cluster => cluster.name == name)
-}
-
-// A cell with a number for each socket, such as 32+32.
-pub data PerSocket { amounts: List<Amount> }
-
-pub PerSocket is Shown {
-  fn text(self) -> Text { @amounts.map(amount => "{amount}").join("+") }
-}
-
-pub PerSocket is FromText {
-  misfit = "must be whole numbers from 0 to 4294967295, joined by +"
-
-  fn read(text: Str) -> PerSocket? {
-    var amounts = List<Amount>()
-    for digits in text.split('+') {
-      amounts.push(try Amount.of(try digits.trim().parse_digits(10)))
-    }
-
-    PerSocket { amounts }
-  }
-}
-
-pub data HostRow {
-  host: Name,
-  cluster: Name,
-  cores: PerSocket,
-  memory_mib: PerSocket,
-  disk_gib: Amount,
-  reserve_percent: Percent,
-}
-
-pub HostRow is csv.Csv
-
-pub data GuestRow {
-  guest: Name,
-  host: Name,
-  socket: PerSocket,
-  cores: PerSocket,
-  memory_mib: PerSocket,
-  disk_gib: Amount,
-}
-
-pub GuestRow is csv.Csv
-
-pub fn GuestRow.total(self, resource: Resource) -> Int {
-  match resource {
-    :cores => @cores.amounts.sum()
-    :memory => @memory_mib.amounts.sum()
-    :disk => @disk_gib
-  }
-}
-
-pub data MarkRow { host: Name, reason: Text }
-
-pub MarkRow is csv.Csv
 
 // The hosts by name, while the files are being read.
 type Roster { hosts: Map<Name, Member> = Map(), guests: Set<Name> = Set() }
-pub data Member { cluster: Name, host: Host }
 
 // There is a member for each host's row, in order, and it's as the listing describes it.
 spec fn Roster.follows(self, listing: Listing) -> Bool {
@@ -430,16 +330,6 @@ proof fn filters_line_up(listing: Listing, members: [Member], rows: [HostRow], n
     filters_line_up(listing, members[..rows.size - 1], rows[..rows.size - 1], name)
   }
 }
-
-pub data SizeRow {
-  size: Name,
-  sockets: Span,
-  cores: Positive,
-  memory_mib: Positive,
-  disk_gib: Amount,
-}
-
-SizeRow is csv.Csv
 
 fn parse_sizes(text: Str) -> List<MachineSize> {
   claim if succeeds { are_listed_sizes(result, rows_in<SizeRow>(text)) }

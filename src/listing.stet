@@ -1,9 +1,10 @@
 // What it means for a fleet to be the one that the files list, for the claims. Like rules.stet,
 // this shares no function with the code that it judges.
 import unicode
+import ./fleet { Cluster }
 import ./hosts { Amount, Host }
-import ./inventory { Cluster, Files, GuestRow, HostRow, MarkRow, SizeRow }
 import ./names { Name }
+import ./records { Files, GuestRow, HostRow, MarkRow, SizeRow }
 import ./rows { Malformed, rows_in }
 import ./sizes { MachineSize }
 

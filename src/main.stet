@@ -2,7 +2,8 @@
 import cli
 import io
 import system
-import ./inventory { Fleet, UnknownName }
+import ./fleet { Fleet, UnknownName }
+import ./inventory
 import ./names { Name }
 import ./report { View }
 import ./rows { BadInput }

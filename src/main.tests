@@ -2,8 +2,8 @@
 // tests are in its own file, and import these helpers. Those of the command line are below.
 import server/scenarios { CommandResult, run_command, write_file }
 import ./helpers { file_of, files_of }
-import ./inventory { Files }
 import ./model { Model }
+import ./records { Files }
 
 const demo_folder = embed "../demo/"
 pub const demo = files_in(demo_folder, "")

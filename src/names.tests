@@ -1,8 +1,8 @@
 import random { Rng }
 import server/scenarios { run_command, write_file }
 import ./helpers { control_spaces, files_of, problem_in, unseen_controls }
-import ./inventory { Files }
 import ./main { demo, expect_always_refused, printed, refused, with_fleet, with_no_fleet }
+import ./records { Files }
 
 expect Name.read(each("", " ", "\u{a0}", "\u{ad}", "\u{200e} \u{feff}")) is none
 expect Name.read("\u{feff} rack\u{a0}e\u{301}\u{200b}\t") == Name.of("rack é")

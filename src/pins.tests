@@ -1,8 +1,9 @@
 // The column `pinned` of guests.csv.
 import server/scenarios { run_command }
 import ./helpers { file_of, files_of, problem_in, unseen_controls }
-import ./inventory { Files, parse_fleet }
+import ./inventory { parse_fleet }
 import ./main { busy_fleet, printed, refused, three_sizes, with_fleet }
+import ./records { Files }
 
 // Has a guest for each cell of the column `pinned`, which comes first.
 pub fn with_pins(cells: [Str]) -> Files {

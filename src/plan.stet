@@ -1,9 +1,11 @@
 // A plan of moves, and the fleet as those moves leave it. Whatever proposes a move, it's checked
 // here before it joins the plan.
+import ./fleet { Fleet, Guest, Member }
 import ./hosts { Host, Resource }
-import ./inventory { Fleet, Guest, GuestRow, HostRow, Member, PerSocket }
+import ./inventory
 import ./listing { Listing, is_within }
 import ./names { Name }
+import ./records { GuestRow, HostRow, PerSocket }
 import ./room
 import ./rules { most_sellable }
 import ./safety { has_reserve_for, is_needed, is_with_guest, is_within_cluster }

@@ -1,5 +1,5 @@
 // Ranks clusters by what they can sell of one size.
-import ./inventory { Cluster }
+import ./fleet { Cluster }
 import ./names { Name }
 import ./room { Room }
 import ./sizes { MachineSize }

@@ -3,8 +3,8 @@ import csv
 import io
 import printf
 import unicode { Align }
+import ./fleet { Cluster, Fleet }
 import ./hosts { Host }
-import ./inventory { Cluster, Fleet }
 import ./plan { Plan }
 import ./ranking
 import ./room { Room }

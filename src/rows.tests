@@ -1,9 +1,10 @@
 import server/scenarios { run_command, write_file }
 import ./helpers { files_of, problem_in }
-import ./inventory { Detail, Files, parse_fleet }
+import ./inventory { Detail, parse_fleet }
 import ./main { demo, expect_always_refused, with_fleet }
 import ./names { Name }
 import ./pins { with_pins }
+import ./records { Files }
 
 data Pair { name: Name, count: u8 }
 

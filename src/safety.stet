@@ -1,9 +1,11 @@
 // What it means for a move to be safe and needed, for the claims. Like rules.stet, this shares no
 // function with the code that it judges.
+import ./fleet { Member }
 import ./hosts { Host }
-import ./inventory { GuestRow, Member, is_charged }
+import ./inventory { is_charged }
 import ./names { Name }
 import ./plan { Move }
+import ./records { GuestRow }
 import ./rules { leaves_percent, most_sellable, total_cores, total_memory, used_cores, used_memory }
 import ./sizes { MachineSize }
 

@@ -1,6 +1,6 @@
 // Looks for the moves that make room for a size, a step at a time.
+import ./fleet { Cluster, Fleet, Guest }
 import ./hosts { Host }
-import ./inventory { Cluster, Fleet, Guest, GuestRow }
 import ./names { Name }
 import ./plan { Plan, Proposal, machines_on, with_guest, without_guest }
 import ./sizes { MachineSize, Positive }

@@ -1,5 +1,6 @@
 import server/scenarios { run_command }
 import ./helpers { files_of }
+import ./inventory
 import ./main { planned, three_sizes, with_fleet }
 
 // Each move is given as its step, its guest, where it goes and the count after it. The size has

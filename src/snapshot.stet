@@ -1,7 +1,7 @@
 // Reads a fleet's four files from one folder, though another may take its name at any moment.
 import io
 import unix { FileInfo }
-import ./inventory { Files }
+import ./records { Files }
 
 // The files are opened by their paths, since an `io.Folder` follows no link and opens no pipe. Each
 // may then be from a different folder, so none is read until all have been found in the same one.

@@ -1,6 +1,6 @@
 // Which host, and which of its sockets, a guest would move to.
 import ./hosts { Amount, Host, Socket }
-import ./inventory { GuestRow, PerSocket }
+import ./records { GuestRow, PerSocket }
 import ./room
 import ./sizes { MachineSize }
 

@@ -1,4 +1,5 @@
 import ./helpers { files_of }
+import ./inventory
 
 // Says where a guest of the host "own" would go. The size has 8 cores, 8 MiB and 1 GiB.
 fn destination(guest: Str, others: [Str]) -> Text {
