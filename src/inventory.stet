@@ -1,8 +1,9 @@
 // Turns the four input files into a fleet, and refuses any that contradict each other.
 import unicode
+import ./charges { charge }
 import ./fleet { Cluster, Fleet, Guest, Member }
-import ./hosts { Host, Overcommitted, Pool, Socket }
-import ./listing { Listing, are_listed_sizes, has_no_slip_in_case, is_within, listed_in, share }
+import ./hosts { Host, Pool, Socket }
+import ./listing { Listing, are_listed_sizes, has_no_slip_in_case, listed_in }
 import ./names { Name, plain_spelling }
 import ./records { Files, GuestRow, HostRow, MarkRow, SizeRow }
 import ./rows { BadInput, BadRow, open_rows, rows_in }
@@ -201,61 +202,6 @@ fn Roster.add_guest(edit self, row: GuestRow) {
   @guests.add(row.guest)
   edit member = @hosts.get(row.host) else fail unknown_host(row.host)
   charge(edit member.host, row)
-}
-
-pub fn charge(edit host: Host, row: GuestRow) {
-  claim if succeeds {
-    is_within(row, host.sockets.size)
-      and is_charged(host, old host, row, row.socket.amounts.size)
-      and host.disk.used == old host.disk.used + row.disk_gib
-  }
-
-  sockets = row.socket.amounts
-  if row.cores.amounts.size != sockets.size or row.memory_mib.amounts.size != sockets.size {
-    fail BadRow { message: "cores and memory_mib must each have one number for every socket" }
-  }
-
-  for at, number in sockets {
-    invariant is_charged(host, old host, row, at), host.disk == old host.disk
-
-    if number >= host.sockets.size {
-      fail BadRow { message: "host \"{row.host}\" has no socket {number} (the first is 0)" }
-    }
-
-    edit socket = host.sockets[number]
-    {
-      socket.cores.occupy(row.cores.amounts[at], :cores)
-      socket.memory.occupy(row.memory_mib.amounts[at], :memory)
-    } catch e {
-      fail no_space(row, "socket {number} of host", e)
-    }
-  }
-
-  host.disk.occupy(row.disk_gib, :disk) catch e { fail no_space(row, "host", e) }
-}
-
-// The host is as it was, but for the guest's first `parts` parts and what's used of its disk.
-pub spec fn is_charged(host: Host, before: Host, guest: GuestRow, parts: Int) -> Bool {
-  host.name == before.name
-    and host.reserve_percent == before.reserve_percent
-    and host.maintenance == before.maintenance
-    and host.disk.total == before.disk.total
-    and host.sockets.size == before.sockets.size
-    and 0 <= parts <= guest.socket.amounts.size
-    and every at, socket in host.sockets {
-      was = before.sockets[at]
-      socket.cores.total == was.cores.total
-        and socket.memory.total == was.memory.total
-        and socket.cores.used
-          == was.cores.used + share(guest.socket.amounts[..parts], guest.cores.amounts, at)
-        and socket.memory.used
-          == was.memory.used + share(guest.socket.amounts[..parts], guest.memory_mib.amounts, at)
-    }
-}
-
-fn no_space(row: GuestRow, place: Str, lack: Overcommitted) -> BadRow {
-  need = "guest \"{row.guest}\" uses {lack.wanted} {lack.resource.unit}"
-  BadRow { message: "{need}, but {place} \"{row.host}\" has only {lack.free} left" }
 }
 
 // A mark on an unknown host is refused, since a mistyped name would leave the real host on sale.

@@ -1,14 +1,14 @@
 // A plan of moves, and the fleet as those moves leave it. Whatever proposes a move, it's checked
 // here before it joins the plan.
+import ./charges { with_guest, without_guest }
 import ./fleet { Fleet, Guest, Member }
 import ./hosts { Host, Resource }
-import ./inventory
 import ./listing { Listing, is_within }
 import ./names { Name }
 import ./records { GuestRow, HostRow, PerSocket }
 import ./room
 import ./rules { most_sellable }
-import ./safety { has_reserve_for, is_needed, is_with_guest, is_within_cluster }
+import ./safety { has_reserve_for, is_needed, is_within_cluster }
 import ./sizes { MachineSize }
 
 // `guest` is a position in the plan's guests, and `socket` is its new cell for guests.csv.
@@ -120,7 +120,7 @@ pub fn Plan.add_step(edit self, source: Name, proposals: [Proposal]) {
       is_needed(@moves[done].guest, host, (old @hosts)[source].host, @size)
     }
 
-    undone = with_guest(copy host, @moves[at].guest)
+    undone = with_guest(copy host, @moves[at].guest) catch _ { fail BrokenRule.no_space }
     if machines_on(undone, @size) > before { fail BrokenRule.needless_move }
   }
 }
@@ -182,7 +182,7 @@ fn Plan.add_move(edit self, step: Int, source: Name, proposal: Proposal) {
 
   moved = proposal.applied_to(guest)
   lighter = without_guest(giver.host, guest)
-  fuller = with_guest(taker.host, moved)
+  fuller = with_guest(taker.host, moved) catch _ { fail BrokenRule.no_space }
   if not keeps_reserve(fuller, moved) { fail BrokenRule.takes_reserve }
 
   gain = machines_on(lighter, @size) - machines_on(giver.host, @size)
@@ -210,30 +210,6 @@ pub fn machines_on(host: Host, size: MachineSize) -> Int {
   claim result == most_sellable(host, size)
 
   room.on_host(host, size).machines
-}
-
-// The guest is charged just as it would be if it were read from guests.csv.
-pub fn with_guest(take host: Host, guest: GuestRow) -> Host {
-  claim if succeeds { is_with_guest(result, old host, guest) }
-  claim if succeeds { is_within(guest, result.sockets.size) }
-
-  inventory.charge(edit host, guest) catch _ { fail BrokenRule.no_space }
-  host
-}
-
-pub fn without_guest(take host: Host, guest: GuestRow) -> Host {
-  claim is_with_guest(old host, result, guest)
-
-  for at, number in guest.socket.amounts {
-    invariant inventory.is_charged(old host, host, guest, at), host.disk == old host.disk
-
-    edit socket = host.sockets[number]
-    socket.cores.release(guest.cores.amounts[at])
-    socket.memory.release(guest.memory_mib.amounts[at])
-  }
-
-  host.disk.release(guest.disk_gib)
-  host
 }
 
 fn keeps_reserve(host: Host, guest: GuestRow) -> Bool {

@@ -1,5 +1,6 @@
 import ./helpers { files_of }
 import ./hosts { Amount }
+import ./inventory
 
 fn plan_for(hosts: [Str], guests: [Str], marks: [Str] = []) -> Plan {
   fleet = inventory.parse_fleet(files_of(hosts, guests, marks, extra: "pinned"), :with_guests)

@@ -1,8 +1,8 @@
 // What it means for a move to be safe and needed, for the claims. Like rules.stet, this shares no
 // function with the code that it judges.
+import ./charges { is_charged }
 import ./fleet { Member }
 import ./hosts { Host }
-import ./inventory { is_charged }
 import ./names { Name }
 import ./plan { Move }
 import ./records { GuestRow }

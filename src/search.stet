@@ -1,8 +1,10 @@
 // Looks for the moves that make room for a size, a step at a time.
+import ./charges { with_guest, without_guest }
 import ./fleet { Cluster, Fleet, Guest }
 import ./hosts { Host }
 import ./names { Name }
-import ./plan { Plan, Proposal, machines_on, with_guest, without_guest }
+import ./plan { Plan, Proposal, machines_on }
+import ./records { GuestRow }
 import ./sizes { MachineSize, Positive }
 import ./vacancy { Vacancy }
 
@@ -97,7 +99,7 @@ fn Search.step(edit self, source: Int, edit found: Plan, max_moves: Positive?) {
     destination = vacancy.choose(@vacancies, source, guest, size) else continue
     edit taker = @vacancies[destination.host]
     proposal = Proposal { guest: position, to: taker.host.name, socket: destination.socket }
-    taker = Vacancy(with_guest(copy taker.host, proposal.applied_to(guest)), size)
+    taker = Vacancy(with_fitting_guest(copy taker.host, proposal.applied_to(guest)), size)
     host = without_guest(host, guest)
     tried.push(proposal)
     touched.push(destination.host)
@@ -127,7 +129,7 @@ fn Search.step(edit self, source: Int, edit found: Plan, max_moves: Positive?) {
 // `before`.
 fn needed(take moves: List<Proposal>, take host: Host, before: Int, found: Plan) -> List<Proposal> {
   for at in reverse 0..moves.size {
-    undone = with_guest(host, found.guests[moves[at].guest].row)
+    undone = with_fitting_guest(host, found.guests[moves[at].guest].row)
     if machines_on(undone, found.size) > before {
       host = undone
       moves.remove(at)
@@ -135,4 +137,8 @@ fn needed(take moves: List<Proposal>, take host: Host, before: Int, found: Plan)
   }
 
   moves
+}
+
+fn with_fitting_guest(take host: Host, guest: GuestRow) -> Host {
+  with_guest(host, guest) catch _ { panic("a guest fits where it was, and where it's sent") }
 }
