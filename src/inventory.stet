@@ -1,10 +1,10 @@
 // Turns the four input files into a fleet, and refuses any that contradict each other.
-import unicode
 import ./charges { charge }
 import ./fleet { Cluster, Fleet, Guest, Member }
 import ./hosts { Host, Pool, Socket }
 import ./listing { Listing, are_listed_sizes, has_no_slip_in_case, listed_in }
-import ./names { Name, plain_spelling }
+import ./names { Name, Spellings }
+import ./pins
 import ./records { Files, GuestRow, HostRow, MarkRow, SizeRow }
 import ./rows { BadInput, BadRow, open_rows, rows_in }
 import ./sizes { MachineSize, splits_evenly }
@@ -33,10 +33,10 @@ pub fn parse_fleet(take files: Files, detail: Detail = :hosts_only) -> Fleet {
 }
 
 fn without_repeated_extras(take files: Files, detail: Detail) -> Files {
-  pins: List<Text> = if detail == :with_guests { ["pinned"] } else { [] }
+  also_read: List<Text> = if detail == :with_guests { [pins.column] } else { [] }
   Files {
     hosts: rows.without_repeated_extras<HostRow>(files.hosts),
-    guests: rows.without_repeated_extras<GuestRow>(files.guests, pins),
+    guests: rows.without_repeated_extras<GuestRow>(files.guests, also_read),
     maintenance: rows.without_repeated_extras<MarkRow>(files.maintenance),
     sizes: rows.without_repeated_extras<SizeRow>(files.sizes),
   }
@@ -67,7 +67,7 @@ fn read_roster(files: Files, detail: Detail) -> (Roster, List<Guest>) {
   }
 
   var roster = Roster {}
-  var host_names = Spellings { kind: "host" }, cluster_names = Spellings { kind: "cluster" }
+  var host_names = Spellings("host"), cluster_names = Spellings("cluster")
   var host_rows = open_rows<HostRow>("hosts.csv", files.hosts)
   while host_rows.next() is some(row) {
     invariant host_rows.text == files.hosts, host_rows.is_in_step()
@@ -87,7 +87,7 @@ fn read_roster(files: Files, detail: Detail) -> (Roster, List<Guest>) {
 
   var guests = List<Guest>(), guest_rows = open_rows<GuestRow>("guests.csv", files.guests)
   if detail == :with_guests {
-    check_pin_heading(guest_rows.column_names()) catch e { fail guest_rows.locate(e) }
+    pins.check_headings(guest_rows.column_names()) catch e { fail guest_rows.locate(e) }
   }
 
   while guest_rows.next() is some(row) {
@@ -97,7 +97,7 @@ fn read_roster(files: Files, detail: Detail) -> (Roster, List<Guest>) {
 
     roster.add_guest(row) catch e { fail guest_rows.locate(e) }
     if detail == :with_guests {
-      is_pinned = parse_pin(guest_rows.optional_cell("pinned")) catch e {
+      is_pinned = pins.is_pinned(guest_rows.optional_cell(pins.column)) catch e {
         fail guest_rows.locate(e)
       }
 
@@ -119,43 +119,6 @@ fn read_roster(files: Files, detail: Detail) -> (Roster, List<Guest>) {
   }
 
   (roster, guests)
-}
-
-// A heading such as `Pinned` would otherwise be an extra column, and its guests could move.
-fn check_pin_heading(headings: [Text]) {
-  for at, heading in headings {
-    if heading != "pinned" and unicode.fold_simple(plain_spelling(heading)) == "pinned" {
-      rule = "the heading must be \"pinned\", in lower case and with no hidden characters"
-      fail BadRow { message: "column {at + 1}: {rule}" }
-    }
-  }
-}
-
-fn parse_pin(cell: Str) -> Bool {
-  match cell {
-    "yes" => true
-    "no" | "" => false
-    else => fail BadRow { message: "pinned: must be yes, no or empty" }
-  }
-}
-
-// The names of one kind, such as "host", each of which may be written in only one case.
-type Spellings { kind: Text, by_folded: Map<List<u8>, Name> = Map() }
-
-spec fn Spellings.has(self, name: Name) -> Bool {
-  @by_folded.get(unicode.folded(Text(name))) == name
-}
-
-fn Spellings.add(edit self, name: Name) {
-  claim if succeeds { @has(name) }
-  claim every other: Name {
-    if (old self).has(other) { @has(other) }
-  }
-
-  first = @by_folded.get_or_insert(unicode.fold_simple(Text(name)).bytes, name)
-  if first != name {
-    fail BadRow { message: "{@kind} \"{name}\" differs only in case from \"{first}\"" }
-  }
 }
 
 fn Roster.add_host(edit self, row: HostRow) {

@@ -1,5 +1,6 @@
-// The name of a host, cluster, guest or size.
+// The name of a host, cluster, guest or size, and which spellings are the same name.
 import unicode
+import ./rows { BadRow }
 
 // A name has just one spelling, so that what can't be seen in it never makes it another name.
 pub type Name = distinct Text where not it.is_empty() and it == plain_spelling(it)
@@ -32,3 +33,24 @@ pub fn plain_spelling(text: Str) -> Text {
 }
 
 fn is_control(letter: Char) -> Bool { letter is '\u{0}'..='\u{1f}' | '\u{7f}'..='\u{9f}' }
+
+// The names of one kind, such as "host", each of which may be written in only one case.
+pub type Spellings { kind: Text, by_folded: Map<List<u8>, Name> = Map() }
+
+pub fn Spellings.new(kind: Str) -> Spellings { Spellings { kind } }
+
+pub spec fn Spellings.has(self, name: Name) -> Bool {
+  @by_folded.get(unicode.folded(Text(name))) == name
+}
+
+pub fn Spellings.add(edit self, name: Name) {
+  claim if succeeds { @has(name) }
+  claim every other: Name {
+    if (old self).has(other) { @has(other) }
+  }
+
+  first = @by_folded.get_or_insert(unicode.fold_simple(Text(name)).bytes, name)
+  if first != name {
+    fail BadRow { message: "{@kind} \"{name}\" differs only in case from \"{first}\"" }
+  }
+}

@@ -1,4 +1,3 @@
-// The column `pinned` of guests.csv.
 import server/scenarios { run_command }
 import ./helpers { file_of, files_of, problem_in, unseen_controls }
 import ./inventory { parse_fleet }
