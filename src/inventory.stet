@@ -5,46 +5,35 @@ import ./names { Name, Spellings }
 import ./pins
 import ./records { Files, GuestRow, HostRow, MarkRow, SizeRow }
 import ./roster { Roster, into_clusters }
-import ./rows { BadInput, BadRow, open_rows, rows_in }
+import ./rows { BadInput, BadRow, rows_in, with_rows }
 import ./sizes { MachineSize, splits_evenly }
 
 // The reports need only what's used on each host, so they keep no guests and ignore `pinned`.
 pub type Detail = hosts_only | with_guests
 
-pub fn parse_fleet(take files: Files, detail: Detail = :hosts_only) -> Fleet {
-  spec tidy = without_repeated_extras(old files, detail)
-
+pub fn parse_fleet(files: Files, detail: Detail = :hosts_only) -> Fleet {
   // Files that contradict each other never give a fleet.
-  claim if succeeds { listed_in(tidy).is_consistent() }
-  claim if succeeds { has_no_slip_in_case(listed_in(tidy).hosts) }
+  claim if succeeds { listed_in(files).is_consistent() }
+  claim if succeeds { has_no_slip_in_case(listed_in(files).hosts) }
 
   // The fleet has each listed host once, with its guests and its marks, and each listed size.
-  claim if succeeds { listed_in(tidy).is_grouped_as(result.clusters) }
-  claim if succeeds { are_listed_sizes(result.sizes, rows_in<SizeRow>(tidy.sizes)) }
+  claim if succeeds { listed_in(files).is_grouped_as(result.clusters) }
+  claim if succeeds {
+    are_listed_sizes(result.sizes, rows_in<SizeRow>(files.sizes))
+  }
 
   claim if succeeds and detail == :with_guests {
-    result.guests.map(guest => guest.row) == listed_in(tidy).guests
+    result.guests.map(guest => guest.row) == listed_in(files).guests
   }
 
-  texts = without_repeated_extras(files, detail)
-  var roster = read_hosts(texts.hosts), guests = List<Guest>()
+  var roster = read_hosts(files.hosts), guests = List<Guest>()
   match detail {
-    :hosts_only => read_guests(edit roster, texts.guests)
-    :with_guests => guests = read_guests_with_pins(edit roster, texts.guests)
+    :hosts_only => read_guests(edit roster, files.guests)
+    :with_guests => guests = read_guests_with_pins(edit roster, files.guests)
   }
 
-  read_marks(edit roster, texts.maintenance)
-  Fleet { clusters: into_clusters(roster), sizes: read_sizes(texts.sizes), guests }
-}
-
-fn without_repeated_extras(take files: Files, detail: Detail) -> Files {
-  also_read: List<Text> = if detail == :with_guests { [pins.column] } else { [] }
-  Files {
-    hosts: rows.without_repeated_extras<HostRow>(files.hosts),
-    guests: rows.without_repeated_extras<GuestRow>(files.guests, also_read),
-    maintenance: rows.without_repeated_extras<MarkRow>(files.maintenance),
-    sizes: rows.without_repeated_extras<SizeRow>(files.sizes),
-  }
+  read_marks(edit roster, files.maintenance)
+  Fleet { clusters: into_clusters(roster), sizes: read_sizes(files.sizes), guests }
 }
 
 fn read_hosts(text: Str) -> Roster {
@@ -52,21 +41,23 @@ fn read_hosts(text: Str) -> Roster {
   claim if succeeds { has_no_slip_in_case(rows_in<HostRow>(text)) }
 
   var roster = Roster(), host_names = Spellings("host"), cluster_names = Spellings("cluster")
-  var file = open_rows<HostRow>("hosts.csv", text)
-  while file.next() is some(row) {
-    invariant file.text == text, file.is_in_step(), roster.follows(Listing { hosts: file.done })
-    invariant every done in file.done {
-      host_names.has(done.host) and cluster_names.has(done.cluster)
-    }
+  with_rows<HostRow>("hosts.csv", text, (edit file) => {
+    while file.next() is some(row) {
+      invariant file.text == text, file.is_in_step()
+      invariant roster.follows(Listing { hosts: file.done })
+      invariant every done in file.done {
+        host_names.has(done.host) and cluster_names.has(done.cluster)
+      }
 
-    {
-      roster.add_host(row)
-      host_names.add(row.host)
-      cluster_names.add(row.cluster)
-    } catch e {
-      fail file.locate(e)
+      {
+        roster.add_host(row)
+        host_names.add(row.host)
+        cluster_names.add(row.cluster)
+      } catch e {
+        fail file.locate(e)
+      }
     }
-  }
+  })
 
   roster
 }
@@ -74,28 +65,31 @@ fn read_hosts(text: Str) -> Roster {
 fn read_guests(edit roster: Roster, text: Str) {
   claim if succeeds { roster.adds_guests(old roster, rows_in<GuestRow>(text)) }
 
-  var file = open_rows<GuestRow>("guests.csv", text)
-  while file.next() is some(row) {
-    invariant file.text == text, file.is_in_step(), roster.adds_guests(old roster, file.done)
+  with_rows<GuestRow>("guests.csv", text, (edit file) => {
+    while file.next() is some(row) {
+      invariant file.text == text, file.is_in_step(), roster.adds_guests(old roster, file.done)
 
-    roster.add_guest(row) catch e { fail file.locate(e) }
-  }
+      roster.add_guest(row) catch e { fail file.locate(e) }
+    }
+  })
 }
 
 fn read_guests_with_pins(edit roster: Roster, text: Str) -> List<Guest> {
   claim if succeeds { roster.adds_guests(old roster, rows_in<GuestRow>(text)) }
   claim if succeeds { result.map(guest => guest.row) == rows_in<GuestRow>(text) }
 
-  var guests = List<Guest>(), file = open_rows<GuestRow>("guests.csv", text)
-  pins.check_headings(file.column_names()) catch e { fail file.locate(e) }
-  while file.next() is some(row) {
-    invariant file.text == text, file.is_in_step(), roster.adds_guests(old roster, file.done)
-    invariant guests.map(guest => guest.row) == file.done
+  var guests = List<Guest>()
+  with_rows<GuestRow>("guests.csv", text, also_read: [pins.column], (edit file) => {
+    pins.check_headings(file.column_names()) catch e { fail file.locate(e) }
+    while file.next() is some(row) {
+      invariant file.text == text, file.is_in_step(), roster.adds_guests(old roster, file.done)
+      invariant guests.map(guest => guest.row) == file.done
 
-    roster.add_guest(row) catch e { fail file.locate(e) }
-    is_pinned = pins.is_pinned(file.optional_cell(pins.column)) catch e { fail file.locate(e) }
-    guests.push(Guest { row, is_pinned })
-  }
+      roster.add_guest(row) catch e { fail file.locate(e) }
+      is_pinned = pins.is_pinned(file.optional_cell(pins.column)) catch e { fail file.locate(e) }
+      guests.push(Guest { row, is_pinned })
+    }
+  })
 
   guests
 }
@@ -103,40 +97,45 @@ fn read_guests_with_pins(edit roster: Roster, text: Str) -> List<Guest> {
 fn read_marks(edit roster: Roster, text: Str) {
   claim if succeeds { roster.adds_marks(old roster, rows_in<MarkRow>(text)) }
 
-  var file = open_rows<MarkRow>("maintenance.csv", text)
-  while file.next() is some(row) {
-    invariant file.text == text, file.is_in_step(), roster.adds_marks(old roster, file.done)
+  with_rows<MarkRow>("maintenance.csv", text, (edit file) => {
+    while file.next() is some(row) {
+      invariant file.text == text, file.is_in_step(), roster.adds_marks(old roster, file.done)
 
-    roster.add_mark(row) catch e { fail file.locate(e) }
-  }
+      roster.add_mark(row) catch e { fail file.locate(e) }
+    }
+  })
 }
 
 fn read_sizes(text: Str) -> List<MachineSize> {
   claim if succeeds { are_listed_sizes(result, rows_in<SizeRow>(text)) }
 
-  var on_sale = Map<Name, MachineSize>(), file = open_rows<SizeRow>("sizes.csv", text)
-  while file.next() is some(row) {
-    invariant file.text == text, file.is_in_step(), are_listed_sizes(on_sale.values(), file.done)
-    invariant every name, size in on_sale { size.name == name }
+  var on_sale = Map<Name, MachineSize>()
+  with_rows<SizeRow>("sizes.csv", text, (edit file) => {
+    while file.next() is some(row) {
+      invariant file.text == text, file.is_in_step()
+      invariant are_listed_sizes(on_sale.values(), file.done)
+      invariant every name, size in on_sale { size.name == name }
 
-    if on_sale.has(row.size) {
-      fail file.locate(BadRow { message: "size \"{row.size}\" is listed twice" })
-    }
+      if on_sale.has(row.size) {
+        fail file.locate(BadRow { message: "size \"{row.size}\" is listed twice" })
+      }
 
-    if not (splits_evenly(row.cores, row.sockets) and splits_evenly(row.memory_mib, row.sockets)) {
-      fail file.locate(BadRow {
-        message: "cores and memory_mib must divide evenly over {row.sockets} sockets",
-      })
-    }
+      if not (splits_evenly(row.cores, row.sockets)
+          and splits_evenly(row.memory_mib, row.sockets)) {
+        fail file.locate(BadRow {
+          message: "cores and memory_mib must divide evenly over {row.sockets} sockets",
+        })
+      }
 
-    on_sale[row.size] = MachineSize {
-      name: row.size,
-      cores: row.cores,
-      memory: row.memory_mib,
-      disk: row.disk_gib,
-      sockets: row.sockets,
+      on_sale[row.size] = MachineSize {
+        name: row.size,
+        cores: row.cores,
+        memory: row.memory_mib,
+        disk: row.disk_gib,
+        sockets: row.sockets,
+      }
     }
-  }
+  })
 
   if on_sale.is_empty() {
     fail BadInput { file: "sizes.csv", line: none, message: "no size is on sale" }

@@ -18,17 +18,23 @@ pub type Rows<T> {
   pub readonly done: ProofOnly<List<T>> = proof_only([]),
 }
 
-pub fn open_rows<T: csv.Csv + Owned>(file: Str, text: Str) -> Rows<T> {
-  claim if succeeds {
-    result.text == text and result.is_in_step() and result.done.size == 0
-  }
-
+// Reads the header, and lends the rows below it to `use`, which reads T's columns and those in
+// `also_read`. Any other heading may be repeated. The rows can't be returned, since they may borrow
+// a text that is made here.
+pub fn with_rows<T: csv.Csv + Owned>(
+  file: Str,
+  text: Str,
+  also_read: [Text] = [],
+  use: fn(edit Rows<T>) fails BadInput,
+) {
   // This comes first, since a cut may also have left the last row malformed.
   if not text.is_empty() and not text.ends_with("\n") { fail unended_line(file, text) }
 
-  var reader = csv.named_reader(text, ',') catch e { fail bad_csv(file, text, e) }
-  if has_line_break(reader.names) { fail broken_row(file, reader.line) }
-  reader.rename_columns(name => name.trim()) catch e { fail bad_csv(file, text, e) }
+  var rewritten = ""
+  reader = read_header(file, text) catch bad {
+    rewritten = without_repeats(text, csv.column_names<T>() + also_read) else fail bad
+    read_header(file, rewritten)
+  }
 
   // This is checked even if there are no rows, so that a failed export of the guests or the
   // maintenance marks isn't taken to mean that there are none.
@@ -38,26 +44,47 @@ pub fn open_rows<T: csv.Csv + Owned>(file: Str, text: Str) -> Rows<T> {
     }
   }
 
-  Rows<T> { file, reader, text }
+  var rows = Rows<T> { file, reader, text }
+  use(edit rows)
 }
 
-// The csv library refuses any repeated heading but an empty one. So this empties each repeat of a
-// heading that is neither T's nor in `also_read`. Anything else that's wrong is left for
-// `open_rows`.
-pub fn without_repeated_extras<T: csv.Csv>(take text: Text, also_read: [Text] = []) -> Text {
-  // Nothing above or below the header's line changes.
-  claim result.starts_with((old text)[..header_span(old text).0])
-  claim result.ends_with((old text)[header_span(old text).1..])
+fn read_header(file: Str, text: Str) -> csv.Reader {
+  from text
+  claim succeeds == (below_header(text) is not none)
+  claim if succeeds { below_header(text) == result }
 
-  (from, to) = header_span(text)
-  [header] = (csv.rows(text[..to], ',') catch _ { return text }) else return text
-  needed = csv.column_names<T>() + also_read
-  var seen = Set<Text>(), kept = List<Text>()
-  for heading in header {
-    kept.push(if seen.add(heading.trim()) or needed.has(heading.trim()) { heading } else { "" })
+  var reader = csv.named_reader(text, ',') catch e { fail bad_csv(file, text, e) }
+  if has_line_break(reader.names) { fail broken_row(file, reader.line) }
+  reader.rename_columns(name => name.trim()) catch e { fail bad_csv(file, text, e) }
+  reader
+}
+
+// A `csv.Reader` takes its headings from its text, and refuses any repeated one that isn't empty.
+// So this empties each repeat. It returns none if one is `needed`, or if the header is malformed.
+fn without_repeats(text: Str, needed: [Text]) -> Text? {
+  claim if result is some(rewritten) { has_first_headings(rewritten, text) }
+
+  // Nothing above or below the header's line changes.
+  claim if result is some(rewritten) {
+    rewritten.starts_with(text[..header_span(text).0])
+      and rewritten.ends_with(text[header_span(text).1..])
   }
 
-  if kept == header { return text }
+  (from, to) = header_span(text)
+  [header] = (csv.rows(text[..to], ',') catch _ { return none }) else return none
+  var seen = Set<Text>(), kept = List<Text>()
+  for at, heading in header {
+    invariant every name: Text {
+      seen.has(name) == header[..at].any(earlier => earlier.trim() == name)
+    }
+
+    invariant kept == first_headings(header)[..at]
+
+    is_first = seen.add(heading.trim())
+    if not is_first and needed.has(heading.trim()) { return none }
+    kept.push(if is_first { heading } else { "" })
+  }
+
   var line = ""
   csv.add_exact_row(edit line, kept, ',', :lf)
   text[..from] + line.trim_suffix("\n") + text[to..]
@@ -161,11 +188,18 @@ pub data Malformed {}
 
 // Every row below the header that isn't blank, as the csv library reads it. A text has no rows
 // unless each, like its header, is one whole line, so that none was cut or has swallowed another.
+// Of the columns that share a heading, only the first has it.
 pub spec fn rows_in<T: csv.Csv + Owned>(text: Str) -> List<T> fails Malformed {
   opaque
   if text.bytes.last() is some(byte) and byte != '\n' { fail Malformed {} }
-  if not is_one_line(headings(text) else fail Malformed {}) { fail Malformed {} }
-  rows_after<T>(start(text) else fail Malformed {})
+  if below_header(text) is some(reader) { return rows_after<T>(reader) }
+  rewritten = with_first_headings(text) else fail Malformed {}
+  rows_after<T>(below_header(rewritten) else fail Malformed {})
+}
+
+// A reader of the rows, unless the header is malformed or repeats a heading.
+spec fn below_header(text: Str) -> csv.Reader? {
+  if is_one_line(try headings(text)) { start(text) } else { none }
 }
 
 spec fn rows_after<T: csv.Csv + Owned>(reader: csv.Reader) -> List<T> fails Malformed {
@@ -183,6 +217,35 @@ spec fn is_one_line(cells: [Text]) -> Bool {
   every cell in cells {
     every byte in cell.bytes { byte != '\n' and byte != '\r' }
   }
+}
+
+// This also says that `with_first_headings` returns, which a claim that called it would only
+// assume.
+spec fn has_first_headings(rewritten: Str, text: Str) -> Bool {
+  opaque
+  with_first_headings(text) is some(expected) and expected == rewritten
+}
+
+// The text with its header written anew. This judges `without_repeats`, so they must stay apart.
+fn with_first_headings(text: Str) -> Text? {
+  from = text.bytes.skip(if text.starts_with("\u{feff}") { 3 } else { 0 }, line_breaks)
+  to = from + (text.bytes[from..].find_in(line_breaks) else text.size - from)
+  [header] = (csv.rows(text[..to], ',') catch _ { return none }) else return none
+  var line = ""
+  csv.add_exact_row(edit line, first_headings(header), ',', :lf)
+  text[..from] + line.trim_suffix("\n") + text[to..]
+}
+
+// Each heading stays in its place, unless it repeats an earlier one.
+fn first_headings(header: [Text]) -> List<Text> {
+  List.filled_by(
+    header.size,
+    at => if header[..at].any(earlier => earlier.trim() == header[at].trim()) {
+      ""
+    } else {
+      header[at]
+    },
+  )
 }
 
 // These aren't trimmed, which could hide a line break.

@@ -11,11 +11,13 @@ data Pair { name: Name, count: u8 }
 Pair is csv.Csv
 
 fn pairs_in(text: Str) -> List<Text> {
-  var seen = List<Text>(), pairs = open_rows<Pair>("f.csv", text)
-  while pairs.next() is some(pair) {
-    if pair.count == 13 { fail pairs.locate(BadRow { message: "unlucky" }) }
-    seen.push("{pair.name}={pair.count}")
-  }
+  var seen = List<Text>()
+  with_rows<Pair>("f.csv", text, (edit pairs) => {
+    while pairs.next() is some(pair) {
+      if pair.count == 13 { fail pairs.locate(BadRow { message: "unlucky" }) }
+      seen.push("{pair.name}={pair.count}")
+    }
+  })
 
   seen
 }
