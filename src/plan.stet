@@ -11,17 +11,17 @@ import ./rules { most_sellable }
 import ./safety { has_reserve_for, is_needed, is_within_cluster }
 import ./sizes { MachineSize }
 
-// `guest` is a position in the plan's guests, and `socket` is its new cell for guests.csv.
-pub data Proposal { guest: Int, to: Name, socket: PerSocket }
+// `guest_at` is a position in the plan's guests, and `socket` is its new cell for guests.csv.
+pub data Proposal { guest_at: Int, to: Name, socket: PerSocket }
 
 pub fn Proposal.applied_to(self, guest: GuestRow) -> GuestRow {
   GuestRow { ..guest, host: @to, socket: @socket }
 }
 
-// `guest` is as it was before the move, and `machines` is the count after it.
+// `row` is the guest's as it was before the move, and `machines` is the count after it.
 pub data Move {
   step: Int,
-  guest: GuestRow,
+  row: GuestRow,
   cluster: Name,
   to: Name,
   socket: PerSocket,
@@ -53,8 +53,8 @@ pub type Plan {
   claim every name, member in @hosts { member.host.name == name }
 
   // No guest moves twice, leaves its cluster, or goes to or from a host under maintenance.
-  claim @moves.all_distinct(move => move.guest.guest)
-  claim every move in @moves { @moved.has(move.guest.guest) }
+  claim @moves.all_distinct(move => move.row.guest)
+  claim every move in @moves { @moved.has(move.row.guest) }
   claim every move in @moves { is_within_cluster(move, @hosts) }
 
 pub fn Plan.new(take fleet: Fleet, size: MachineSize) -> Plan {
@@ -99,8 +99,8 @@ pub fn Plan.add_step(edit self, source: Name, proposals: [Proposal]) {
 
   claim if succeeds {
     every at in old @moves.size..@moves.size {
-      @moves[at].guest.host == source
-        and is_needed(@moves[at].guest, @hosts[source].host, (old @hosts)[source].host, @size)
+      @moves[at].row.host == source
+        and is_needed(@moves[at].row, @hosts[source].host, (old @hosts)[source].host, @size)
     }
   }
 
@@ -108,7 +108,7 @@ pub fn Plan.add_step(edit self, source: Name, proposals: [Proposal]) {
   first = @moves.size
   before = machines_on(@hosts[source].host, @size)
   for proposal in proposals {
-    invariant every later in first..@moves.size { @moves[later].guest.host == source }
+    invariant every later in first..@moves.size { @moves[later].row.host == source }
 
     @add_move(step, source, proposal)
   }
@@ -117,10 +117,10 @@ pub fn Plan.add_step(edit self, source: Name, proposals: [Proposal]) {
   if machines_on(host, @size) <= before { fail BrokenRule.no_gain }
   for at in first..@moves.size {
     invariant every done in first..at {
-      is_needed(@moves[done].guest, host, (old @hosts)[source].host, @size)
+      is_needed(@moves[done].row, host, (old @hosts)[source].host, @size)
     }
 
-    undone = with_guest(copy host, @moves[at].guest) catch _ { fail BrokenRule.no_space }
+    undone = with_guest(copy host, @moves[at].row) catch _ { fail BrokenRule.no_space }
     if machines_on(undone, @size) > before { fail BrokenRule.needless_move }
   }
 }
@@ -130,19 +130,19 @@ fn Plan.add_move(edit self, step: Int, source: Name, proposal: Proposal) {
 
   // One row is added, for a guest that isn't pinned, and is written into that guest alone.
   claim if succeeds {
-    was = (old @guests)[proposal.guest]
+    was = (old @guests)[proposal.guest_at]
     move = @moves[old @moves.size]
     @moves == old @moves + [move]
-      and move.guest == was.row
-      and move.guest.host == source
+      and move.row == was.row
+      and move.row.host == source
       and move.machines == @machines
       and not was.is_pinned
-      and @guests == (old @guests).with_item_at(proposal.guest, Guest {
+      and @guests == (old @guests).with_item_at(proposal.guest_at, Guest {
         ..was,
         row: GuestRow { ..was.row, host: move.to, socket: move.socket },
       })
-      and is_within(@guests[proposal.guest].row, @hosts[move.to].host.sockets.size)
-      and has_reserve_for(@hosts[move.to].host, move.guest)
+      and is_within(@guests[proposal.guest_at].row, @hosts[move.to].host.sockets.size)
+      and has_reserve_for(@hosts[move.to].host, move.row)
   }
 
   // No host loses a machine, and only the source gains any.
@@ -169,10 +169,10 @@ fn Plan.add_move(edit self, step: Int, source: Name, proposal: Proposal) {
     }
   }
 
-  guest = @guests[proposal.guest].row
+  guest = @guests[proposal.guest_at].row
   giver = @hosts[source]
   taker = @hosts[proposal.to]
-  if @guests[proposal.guest].is_pinned { fail BrokenRule.pinned }
+  if @guests[proposal.guest_at].is_pinned { fail BrokenRule.pinned }
   if @moved.has(guest.guest) { fail BrokenRule.moved_twice }
   if guest.host != source or proposal.to == source { fail BrokenRule.wrong_host }
   if taker.cluster != giver.cluster { fail BrokenRule.other_cluster }
@@ -193,7 +193,7 @@ fn Plan.add_move(edit self, step: Int, source: Name, proposal: Proposal) {
   @machines += gain
   @moves.push(Move {
     step,
-    guest,
+    row: guest,
     cluster: giver.cluster,
     to: proposal.to,
     socket: proposal.socket,
@@ -203,7 +203,7 @@ fn Plan.add_move(edit self, step: Int, source: Name, proposal: Proposal) {
   @moved.add(guest.guest)
   @hosts[source].host = lighter
   @hosts[proposal.to].host = fuller
-  @guests[proposal.guest].row = moved
+  @guests[proposal.guest_at].row = moved
 }
 
 pub fn machines_on(host: Host, size: MachineSize) -> Int {

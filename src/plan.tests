@@ -7,8 +7,8 @@ fn plan_for(hosts: [Str], guests: [Str], marks: [Str] = []) -> Plan {
   Plan(fleet, fleet.sizes[0])
 }
 
-fn send(guest: Int, to: Name, socket: Amount = 0) -> Proposal {
-  Proposal { guest, to, socket: PerSocket { amounts: [socket] } }
+fn send(guest_at: Int, to: Name, socket: Amount = 0) -> Proposal {
+  Proposal { guest_at, to, socket: PerSocket { amounts: [socket] } }
 }
 
 test "steps are numbered, and each move has the count after it" {
@@ -19,7 +19,7 @@ test "steps are numbered, and each move has the count after it" {
 
   plan.add_step("a", [send(0, "c"), send(1, "c")])
   plan.add_step("b", [send(2, "c", 1)])
-  expect plan.moves.map(move => "{move.step} {move.guest.guest} {move.guest.host} {move.machines}")
+  expect plan.moves.map(move => "{move.step} {move.row.guest} {move.row.host} {move.machines}")
     == ["1 x a 1", "1 y a 2", "2 z b 3"]
 
   rewritten = plan_for(

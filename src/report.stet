@@ -98,11 +98,11 @@ const move_header: List<Text> = [
 fn move_lines(plan: Plan) -> List<List<Text>> {
   plan.moves.map(move => [
     "{move.step}",
-    Text(move.guest.guest),
-    "{move.guest.total(:cores)}",
-    "{move.guest.total(:memory)}",
+    Text(move.row.guest),
+    "{move.row.total(:cores)}",
+    "{move.row.total(:memory)}",
     Text(move.cluster),
-    Text(move.guest.host),
+    Text(move.row.host),
     Text(move.to),
     "{move.socket}",
     "{move.machines}",

@@ -11,8 +11,8 @@ import ./sizes { MachineSize }
 
 // The move is between two different hosts of its cluster, and neither is under maintenance.
 pub spec fn is_within_cluster(move: Move, members: Map<Name, Member>) -> Bool {
-  move.guest.host != move.to
-    and serves(members, move.guest.host, move.cluster)
+  move.row.host != move.to
+    and serves(members, move.row.host, move.cluster)
     and serves(members, move.to, move.cluster)
 }
 

@@ -32,13 +32,13 @@ pub fn find_plan(fleet: Fleet, size: MachineSize, want: Int?, max_moves: Positiv
 
   while turns.pop(goes_before) is some(turn) {
     if want is some(enough) and found.machines >= enough { break }
-    edit search = searches[turn.cluster]
-    search.step(turn.host, edit found, max_moves) catch broken {
+    edit search = searches[turn.cluster_at]
+    search.step(turn.host_at, edit found, max_moves) catch broken {
       panic("a step broke a rule: {broken.name}")
     }
 
     if found.left_out is not none { break }
-    if search.next_turn(turn.cluster) is some(next) { turns.push(next, goes_before) }
+    if search.next_turn(turn.cluster_at) is some(next) { turns.push(next, goes_before) }
   }
 
   found
@@ -59,10 +59,10 @@ fn movable_guests(guests: [Guest]) -> Map<Name, List<Int>> {
 }
 
 // The host that is next in one cluster.
-data Turn { stranded_cores: Int, cluster: Int, host: Int }
+data Turn { stranded_cores: Int, cluster_at: Int, host_at: Int }
 
 fn goes_before(a: Turn, b: Turn) -> Bool {
-  (-a.stranded_cores, a.cluster) < (-b.stranded_cores, b.cluster)
+  (-a.stranded_cores, a.cluster_at) < (-b.stranded_cores, b.cluster_at)
 }
 
 // One cluster's search. Each list has an item for each host in service.
@@ -77,12 +77,12 @@ fn Search.new(cluster: Cluster, movable: Map<Name, List<Int>>, size: MachineSize
   }
 }
 
-fn Search.next_turn(self, cluster: Int) -> Turn? {
+fn Search.next_turn(self, cluster_at: Int) -> Turn? {
   var best: Turn? = none
-  for host, each in @vacancies {
-    if @is_set_aside[host] { continue }
+  for host_at, each in @vacancies {
+    if @is_set_aside[host_at] { continue }
     if best is some(rival) and rival.stranded_cores >= each.stranded_cores { continue }
-    best = Turn { stranded_cores: each.stranded_cores, cluster, host }
+    best = Turn { stranded_cores: each.stranded_cores, cluster_at, host_at }
   }
 
   best
@@ -97,12 +97,12 @@ fn Search.step(edit self, source: Int, edit found: Plan, max_moves: Positive?) {
   for position in @movable[source] {
     guest = found.guests[position].row
     destination = vacancy.choose(@vacancies, source, guest, size) else continue
-    edit taker = @vacancies[destination.host]
-    proposal = Proposal { guest: position, to: taker.host.name, socket: destination.socket }
+    edit taker = @vacancies[destination.host_at]
+    proposal = Proposal { guest_at: position, to: taker.host.name, socket: destination.socket }
     taker = Vacancy(with_fitting_guest(copy taker.host, proposal.applied_to(guest)), size)
     host = without_guest(host, guest)
     tried.push(proposal)
-    touched.push(destination.host)
+    touched.push(destination.host_at)
     if machines_on(host, size) > before { break }
   }
 
@@ -114,7 +114,7 @@ fn Search.step(edit self, source: Int, edit found: Plan, max_moves: Positive?) {
     }
 
     found.add_step(host.name, kept)
-    @movable[source].retain(position => not kept.any(move => move.guest == position))
+    @movable[source].retain(position => not kept.any(move => move.guest_at == position))
   } else {
     @is_set_aside[source] = true
   }
@@ -129,7 +129,7 @@ fn Search.step(edit self, source: Int, edit found: Plan, max_moves: Positive?) {
 // `before`.
 fn needed(take moves: List<Proposal>, take host: Host, before: Int, found: Plan) -> List<Proposal> {
   for at in reverse 0..moves.size {
-    undone = with_fitting_guest(host, found.guests[moves[at].guest].row)
+    undone = with_fitting_guest(host, found.guests[moves[at].guest_at].row)
     if machines_on(undone, found.size) > before {
       host = undone
       moves.remove(at)

@@ -13,7 +13,7 @@ pub fn moves_for(
 ) -> List<Text> {
   fleet = inventory.parse_fleet(files_of(hosts, guests, extra: "pinned"), :with_guests)
   find_plan(fleet, fleet.sizes[0], want, max_moves).moves
-    .map(move => { "{move.step} {move.guest.guest} {move.to} {move.machines}" })
+    .map(move => { "{move.step} {move.row.guest} {move.to} {move.machines}" })
 }
 
 expect moves_for([], []).is_empty()

@@ -44,12 +44,17 @@ fn slots_beside(group: Group, socket: Socket, size: MachineSize, machines: Int) 
   min(machines, min(by_cores, by_memory))
 }
 
-// `host` is a position in the hosts that were offered, and `socket` is the guest's new cell.
-pub data Destination { host: Int, socket: PerSocket }
+// `host_at` is a position in the hosts that were offered, and `socket` is the guest's new cell.
+pub data Destination { host_at: Int, socket: PerSocket }
 
-// Of the hosts that can take the guest, chooses the first with the fewest free cores. `source` is
-// the position of the guest's own host.
-pub fn choose(cluster: [Vacancy], source: Int, guest: GuestRow, size: MachineSize) -> Destination? {
+// Of the hosts that can take the guest, chooses the first with the fewest free cores. `source_at`
+// is the position of the guest's own host.
+pub fn choose(
+  cluster: [Vacancy],
+  source_at: Int,
+  guest: GuestRow,
+  size: MachineSize,
+) -> Destination? {
   var by_socket = Map<Amount, Group>()
   for part, number in guest.socket.amounts {
     edit group = by_socket.get_or_insert(number, Group {})
@@ -62,16 +67,16 @@ pub fn choose(cluster: [Vacancy], source: Int, guest: GuestRow, size: MachineSiz
   memory = guest.total(:memory)
   var best: (Int, List<Amount>)? = none
   for at, vacancy in cluster {
-    if at == source or not vacancy.can_spare(cores, memory, guest.disk_gib) { continue }
+    if at == source_at or not vacancy.can_spare(cores, memory, guest.disk_gib) { continue }
     if best is some((rival, _)) and cluster[rival].free_cores <= vacancy.free_cores { continue }
     if vacancy.sockets_for(groups, size) is some(sockets) { best = (at, sockets) }
   }
 
-  (host, sockets) = try best
+  (host_at, sockets) = try best
   var renumbered = Map<Amount, Amount>()
   for at, number in by_socket.keys() { renumbered[number] = sockets[at] }
   Destination {
-    host,
+    host_at,
     socket: PerSocket { amounts: guest.socket.amounts.map(number => renumbered[number]) },
   }
 }

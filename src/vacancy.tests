@@ -8,7 +8,7 @@ fn destination(guest: Str, others: [Str]) -> Text {
   size = fleet.sizes[0]
   cluster = fleet.clusters[0].hosts.map(host => Vacancy(host, size))
   found = choose(cluster, 0, fleet.guests[0].row, size) else return "nowhere"
-  "{cluster[found.host].host.name} {found.socket}"
+  "{cluster[found.host_at].host.name} {found.socket}"
 }
 
 test "a guest goes to the first other host with the fewest free cores" {
