@@ -72,20 +72,22 @@ fn read_fleet(folder: Path, size: Name? = none, cluster: Name? = none) -> Fleet 
 }
 
 // The fleet keeps every size, since room for one can cost another.
-fn prepare_plan(folder: Path, options: MoveOptions) -> (Fleet, View) {
+fn prepare_plan(folder: Path, options: MoveOptions) -> (Fleet, View, Int?) {
   var fleet = inventory.parse_fleet(snapshot.read_files(folder), :with_guests)
   size = fleet.size_named(options.size)
   if options.cluster is some(name) { fleet.keep_only_cluster(name) }
-  plan = search.find_plan(fleet, size, options.want, options.max_moves)
-  (fleet, :moves(plan))
+  outcome = search.find_plan(fleet, size, options.want, options.max_moves)
+  (fleet, :moves(take outcome.plan), outcome.left_out)
 }
 
-// Returns the part of the fleet that the command asks about, and the view of it.
-fn prepare(command: Command) -> (Fleet, View) {
+// Returns the part of the fleet that the command asks about, the view of it, and the length of
+// any step that --max-moves left out.
+fn prepare(command: Command) -> (Fleet, View, Int?) {
   match command {
-    :sizes(folder) => (read_fleet(folder.path()), :sizes)
-    :clusters(folder, only) => (read_fleet(folder.path(), only.size), :each_size(:clusters))
-    :hosts(folder, only) => (read_fleet(folder.path(), only.size, only.cluster), :each_size(:hosts))
+    :sizes(folder) => (read_fleet(folder.path()), :sizes, none)
+    :clusters(folder, only) => (read_fleet(folder.path(), only.size), :each_size(:clusters), none)
+    :hosts(folder, only) =>
+      (read_fleet(folder.path(), only.size, only.cluster), :each_size(:hosts), none)
     :moves(folder, options) => prepare_plan(folder.path(), options)
   }
 }
@@ -94,8 +96,8 @@ fn report_error(exit_code: u8, message: Str) -> u8 {
   io.report(exit_code, "stranded: {system.unquoted_line(message)}")
 }
 
-fn report_limit(view: View) {
-  if view is :moves(plan) and plan.left_out is some(count) {
+fn report_limit(left_out: Int?) {
+  if left_out is some(count) {
     noun = if count == 1 { "move" } else { "moves" }
     io.print_error("stranded: --max-moves ended the plan: the next step needs {count} {noun}")
   }
@@ -103,7 +105,7 @@ fn report_limit(view: View) {
 
 fn main() -> u8 {
   options = read_options() catch e { return cli.report(e) }
-  (fleet, view) = prepare(options.command) catch e {
+  (fleet, view, left_out) = prepare(options.command) catch e {
     return match e {
       BadInput(bad) => report_error(1, bad.describe())
       io.Error(unreadable) => report_error(2, "{unreadable}")
@@ -118,11 +120,11 @@ fn main() -> u8 {
       report.write_tables(fleet, view, add)
     }
   }) catch e {
-    report_limit(view)
+    report_limit(left_out)
     return report_error(3, "the output is incomplete: {e}")
   }
 
-  report_limit(view)
+  report_limit(left_out)
   if options.command is :moves(_, asked)
       and asked.want is some(want)
       and view is :moves(plan)

@@ -46,7 +46,6 @@ pub type Plan {
   pub readonly guests: List<Guest>,       // With the moves so far written in.
   pub readonly machines: Int,
   pub readonly moves: List<Move> = [],
-  pub left_out: Int? = none,  // If a limit ended the plan, how many moves the next step has.
   moved: Set<Name> = Set(),
 }
   claim @machines == @hosts.values().sum(member => most_sellable(member.host, @size))
@@ -60,7 +59,6 @@ pub type Plan {
 pub fn Plan.new(take fleet: Fleet, size: MachineSize) -> Plan {
   // The plan starts from exactly the fleet's hosts and guests.
   claim result.size == size, result.guests == (old fleet).guests, result.moves.size == 0
-  claim result.left_out is none
   claim every cluster in (old fleet).clusters {
     every host in cluster.hosts {
       result.hosts.get(host.name) == Member { cluster: cluster.name, host }

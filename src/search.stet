@@ -8,20 +8,23 @@ import ./records { GuestRow }
 import ./sizes { MachineSize, Positive }
 import ./vacancy { Vacancy }
 
+// If `max_moves` ended the plan, `left_out` is how many moves the next step has.
+pub data Outcome { plan: Plan, left_out: Int? = none }
+
 // Goes on until there are `want` machines, the next step would pass `max_moves`, or every host is
 // set aside. A step is never cut short, since part of one gains nothing. The next step is looked
 // for even when no move is left, to learn whether it's the limit that ends the plan.
-pub fn find_plan(fleet: Fleet, size: MachineSize, want: Int?, max_moves: Positive?) -> Plan {
-  claim if max_moves is some(most) { result.moves.size <= most }
+pub fn find_plan(fleet: Fleet, size: MachineSize, want: Int?, max_moves: Positive?) -> Outcome {
+  claim if max_moves is some(most) { result.plan.moves.size <= most }
 
   // The limit is blamed only for a step that wouldn't fit, in a plan that is short of `want`.
   claim if result.left_out is some(moves) {
-    max_moves is some(most) and result.moves.size + moves > most
+    max_moves is some(most) and result.plan.moves.size + moves > most
   }
 
-  claim if result.left_out is not none and want is some(enough) { result.machines < enough }
+  claim if result.left_out is not none and want is some(enough) { result.plan.machines < enough }
 
-  var found = Plan(fleet, size), turns = Heap<Turn>()
+  var plan = Plan(fleet, size), turns = Heap<Turn>()
   movable = movable_guests(fleet.guests)
   var searches = fleet.clusters.map(cluster => Search(cluster, movable, size))
 
@@ -31,17 +34,26 @@ pub fn find_plan(fleet: Fleet, size: MachineSize, want: Int?, max_moves: Positiv
   }
 
   while turns.pop(goes_before) is some(turn) {
-    if want is some(enough) and found.machines >= enough { break }
+    if want is some(enough) and plan.machines >= enough { break }
     edit search = searches[turn.cluster_at]
-    search.step(turn.host_at, edit found, max_moves) catch broken {
-      panic("a step broke a rule: {broken.name}")
+    if search.find_step(turn.source_at, plan) is some(step) {
+      if max_moves is some(most) and plan.moves.size + step.moves.size > most {
+        return Outcome { plan, left_out: step.moves.size }
+      }
+
+      plan.add_step(step.source, step.moves) catch broken {
+        panic("a step broke a rule: {broken.name}")
+      }
+
+      search.record(turn.source_at, step, plan)
+    } else {
+      search.set_aside(turn.source_at)
     }
 
-    if found.left_out is not none { break }
     if search.next_turn(turn.cluster_at) is some(next) { turns.push(next, goes_before) }
   }
 
-  found
+  Outcome { plan }
 }
 
 // The positions of each host's guests that aren't pinned, in the order in which they are tried.
@@ -58,79 +70,86 @@ fn movable_guests(guests: [Guest]) -> Map<Name, List<Int>> {
   by_host
 }
 
-// The host that is next in one cluster.
-data Turn { stranded_cores: Int, cluster_at: Int, host_at: Int }
+// The source that is next in one cluster.
+data Turn { stranded_cores: Int, cluster_at: Int, source_at: Int }
 
 fn goes_before(a: Turn, b: Turn) -> Bool {
   (-a.stranded_cores, a.cluster_at) < (-b.stranded_cores, b.cluster_at)
 }
 
-// One cluster's search. Each list has an item for each host in service.
-type Search { vacancies: List<Vacancy>, movable: List<List<Int>>, is_set_aside: List<Bool> }
+// One cluster's search. Every host in service has a vacancy, and is a source until it's set aside.
+type Search { vacancies: List<Vacancy>, sources: List<Source> }
+
+// A host whose guests may be moved off it. `movable` has the positions of those that are left.
+data Source { host_at: Int, movable: List<Int> }
 
 fn Search.new(cluster: Cluster, movable: Map<Name, List<Int>>, size: MachineSize) -> Search {
   in_service = cluster.hosts.filter(host => host.is_in_service())
   Search {
     vacancies: in_service.map(host => Vacancy(host, size)),
-    movable: in_service.map(host => movable.get(host.name) else []),
-    is_set_aside: List.filled(in_service.size, false),
+    sources: List.filled_by(in_service.size, host_at => Source {
+      host_at,
+      movable: movable.get(in_service[host_at].name) else [],
+    }),
   }
 }
 
 fn Search.next_turn(self, cluster_at: Int) -> Turn? {
   var best: Turn? = none
-  for host_at, each in @vacancies {
-    if @is_set_aside[host_at] { continue }
-    if best is some(rival) and rival.stranded_cores >= each.stranded_cores { continue }
-    best = Turn { stranded_cores: each.stranded_cores, cluster_at, host_at }
+  for source_at, source in @sources {
+    stranded_cores = @vacancies[source.host_at].stranded_cores
+    if best is some(rival) and rival.stranded_cores >= stranded_cores { continue }
+    best = Turn { stranded_cores, cluster_at, source_at }
   }
 
   best
 }
 
-// Adds a step that makes the source sell more, or else sets it aside. A step that would pass
-// `max_moves` is only noted in the plan's `left_out`, and the search must then be thrown away.
-fn Search.step(edit self, source: Int, edit found: Plan, max_moves: Positive?) {
-  size = found.size
-  var host = copy @vacancies[source].host, tried = List<Proposal>(), touched: List<Int> = [source]
-  before = machines_on(host, size)
-  for position in @movable[source] {
-    guest = found.guests[position].row
-    destination = vacancy.choose(@vacancies, source, guest, size) else continue
+fn Search.set_aside(edit self, source_at: Int) { _ = @sources.remove(source_at) }
+
+// Moves that make `source` sell more. `takers` has the position of each host that one was tried on.
+data Step { source: Name, moves: List<Proposal>, takers: List<Int> }
+
+// Tries the source's guests in turn until it sells more, and returns none if it never does. Either
+// way, the search is left as it was.
+fn Search.find_step(edit self, source_at: Int, plan: Plan) -> Step? {
+  source = @sources[source_at]
+  var host = copy @vacancies[source.host_at].host
+  var moves = List<Proposal>(), replaced = List<(Int, Vacancy)>()
+  before = machines_on(host, plan.size)
+  for guest_at in source.movable {
+    guest = plan.guests[guest_at].row
+    destination = vacancy.choose(@vacancies, source.host_at, guest, plan.size) else continue
     edit taker = @vacancies[destination.host_at]
-    proposal = Proposal { guest_at: position, to: taker.host.name, socket: destination.socket }
-    taker = Vacancy(with_fitting_guest(copy taker.host, proposal.applied_to(guest)), size)
+    move = Proposal { guest_at, to: taker.host.name, socket: destination.socket }
+    fuller = Vacancy(with_fitting_guest(copy taker.host, move.applied_to(guest)), plan.size)
+    replaced.push((destination.host_at, replace(edit taker, fuller)))
     host = without_guest(host, guest)
-    tried.push(proposal)
-    touched.push(destination.host_at)
-    if machines_on(host, size) > before { break }
+    moves.push(move)
+    if machines_on(host, plan.size) > before { break }
   }
 
-  if machines_on(host, size) > before {
-    kept = needed(tried, host, before, found)
-    if max_moves is some(most) and found.moves.size + kept.size > most {
-      found.left_out = kept.size
-      return
-    }
+  takers = replaced.map(((host_at, _)) => host_at)
+  while replaced.pop() is some((host_at, was)) { @vacancies[host_at] = was }
+  if machines_on(host, plan.size) <= before { return none }
+  Step { source: host.name, moves: needed(moves, host, before, plan), takers }
+}
 
-    found.add_step(host.name, kept)
-    @movable[source].retain(position => not kept.any(move => move.guest_at == position))
-  } else {
-    @is_set_aside[source] = true
-  }
-
-  // This undoes each move that didn't join the plan.
-  for at in touched {
-    @vacancies[at] = Vacancy(found.hosts[@vacancies[at].host.name].host, size)
+// Catches up with a step that has joined the plan.
+fn Search.record(edit self, source_at: Int, step: Step, plan: Plan) {
+  edit source = @sources[source_at]
+  source.movable.retain(guest_at => not step.moves.any(move => move.guest_at == guest_at))
+  for host_at in [source.host_at] + step.takers {
+    @vacancies[host_at] = Vacancy(plan.hosts[@vacancies[host_at].host.name].host, plan.size)
   }
 }
 
 // From the last move to the first, drops each without which the host still sells more than
 // `before`.
-fn needed(take moves: List<Proposal>, take host: Host, before: Int, found: Plan) -> List<Proposal> {
+fn needed(take moves: List<Proposal>, take host: Host, before: Int, plan: Plan) -> List<Proposal> {
   for at in reverse 0..moves.size {
-    undone = with_fitting_guest(host, found.guests[moves[at].guest_at].row)
-    if machines_on(undone, found.size) > before {
+    undone = with_fitting_guest(host, plan.guests[moves[at].guest_at].row)
+    if machines_on(undone, plan.size) > before {
       host = undone
       moves.remove(at)
     }

@@ -12,7 +12,7 @@ pub fn moves_for(
   max_moves: Positive? = none,
 ) -> List<Text> {
   fleet = inventory.parse_fleet(files_of(hosts, guests, extra: "pinned"), :with_guests)
-  find_plan(fleet, fleet.sizes[0], want, max_moves).moves
+  find_plan(fleet, fleet.sizes[0], want, max_moves).plan.moves
     .map(move => { "{move.step} {move.row.guest} {move.to} {move.machines}" })
 }
 
