@@ -1,4 +1,3 @@
-// Where a plan ends, with --want and --max-moves, and what is said about it.
 import server/scenarios { CommandResult, run_command }
 import ./helpers { files_of }
 import ./main { busy_fleet, planned, printed, refused, three_sizes, with_fleet }

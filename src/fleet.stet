@@ -27,7 +27,12 @@ pub fn Fleet.size_named(self, name: Name) -> MachineSize {
     else fail UnknownName { kind: "size", name, choices: @sizes.map(size => size.name) }
 }
 
-pub fn Fleet.keep_only_size(edit self, name: Name) {
+pub fn Fleet.keep_only(edit self, size: Name? = none, cluster: Name? = none) {
+  if size is some(name) { @keep_only_size(name) }
+  if cluster is some(name) { @keep_only_cluster(name) }
+}
+
+fn Fleet.keep_only_size(edit self, name: Name) {
   claim succeeds == (old @sizes).any(size => size.name == name)
   claim if succeeds { @sizes == (old @sizes).filter(size => size.name == name) }
   claim @clusters == old @clusters
@@ -36,7 +41,7 @@ pub fn Fleet.keep_only_size(edit self, name: Name) {
   @sizes.retain(size => size.name == name)
 }
 
-pub fn Fleet.keep_only_cluster(edit self, name: Name) {
+fn Fleet.keep_only_cluster(edit self, name: Name) {
   claim succeeds == (old @clusters).any(cluster => cluster.name == name)
   claim if succeeds {
     @clusters == (old @clusters).filter(cluster => cluster.name == name)

@@ -2,12 +2,13 @@
 import cli
 import io
 import system
+import ./ending { Ending }
 import ./fleet { Fleet, UnknownName }
-import ./inventory
+import ./inventory { Detail }
 import ./names { Name }
 import ./report { View }
 import ./rows { BadInput }
-import ./search
+import ./search { Outcome }
 import ./sizes { Positive }
 import ./snapshot
 
@@ -64,48 +65,59 @@ fn read_options() -> Options {
   options
 }
 
-fn read_fleet(folder: Path, size: Name? = none, cluster: Name? = none) -> Fleet {
-  var fleet = inventory.parse_fleet(snapshot.read_files(folder))
-  if size is some(name) { fleet.keep_only_size(name) }
-  if cluster is some(name) { fleet.keep_only_cluster(name) }
-  fleet
-}
+// `fleet` is the part that the command asks about. Only a plan has anything in its `ending`.
+data Answer { fleet: Fleet, view: View, ending: Ending = Ending {} }
 
-// The fleet keeps every size, since room for one can cost another.
-fn prepare_plan(folder: Path, options: MoveOptions) -> (Fleet, View, Int?) {
-  var fleet = inventory.parse_fleet(snapshot.read_files(folder), :with_guests)
-  size = fleet.size_named(options.size)
-  if options.cluster is some(name) { fleet.keep_only_cluster(name) }
-  outcome = search.find_plan(fleet, size, options.want, options.max_moves)
-  (fleet, :moves(take outcome.plan), outcome.left_out)
-}
-
-// Returns the part of the fleet that the command asks about, the view of it, and the length of
-// any step that --max-moves left out.
-fn prepare(command: Command) -> (Fleet, View, Int?) {
-  match command {
-    :sizes(folder) => (read_fleet(folder.path()), :sizes, none)
-    :clusters(folder, only) => (read_fleet(folder.path(), only.size), :each_size(:clusters), none)
-    :hosts(folder, only) =>
-      (read_fleet(folder.path(), only.size, only.cluster), :each_size(:hosts), none)
-    :moves(folder, options) => prepare_plan(folder.path(), options)
+fn answer_to(command: Command) -> Answer {
+  (folder, detail) = match command {
+    :sizes(folder) | :clusters(folder, _) | :hosts(folder, _) => (folder, Detail.hosts_only)
+    :moves(folder, _) => (folder, Detail.with_guests)
   }
+
+  var fleet = inventory.parse_fleet(snapshot.read_files(folder.path()), detail)
+  match command {
+    :sizes(_) => Answer { fleet, view: :sizes }
+    :clusters(_, only) => {
+      fleet.keep_only(size: only.size)
+      Answer { fleet, view: :each_size(:clusters) }
+    }
+    :hosts(_, only) => {
+      fleet.keep_only(only.size, only.cluster)
+      Answer { fleet, view: :each_size(:hosts) }
+    }
+    :moves(_, asked) => {
+      size = fleet.size_named(asked.size)
+
+      // Every size stays, since room for one can cost another.
+      fleet.keep_only(cluster: asked.cluster)
+      Outcome { plan, ending } = search.find_plan(fleet, size, asked.want, asked.max_moves)
+      Answer { fleet, view: :moves(plan), ending }
+    }
+  }
+}
+
+// Returns the error if the output is incomplete.
+fn print(answer: Answer, as_csv: Bool) -> io.Error? {
+  io.with_stdout(add => {
+    if as_csv {
+      report.write_csv(answer.fleet, answer.view, add)
+    } else {
+      report.write_tables(answer.fleet, answer.view, add)
+    }
+  }) catch e {
+    return e
+  }
+
+  none
 }
 
 fn report_error(exit_code: u8, message: Str) -> u8 {
   io.report(exit_code, "stranded: {system.unquoted_line(message)}")
 }
 
-fn report_limit(left_out: Int?) {
-  if left_out is some(count) {
-    noun = if count == 1 { "move" } else { "moves" }
-    io.print_error("stranded: --max-moves ended the plan: the next step needs {count} {noun}")
-  }
-}
-
 fn main() -> u8 {
   options = read_options() catch e { return cli.report(e) }
-  (fleet, view, left_out) = prepare(options.command) catch e {
+  answer = answer_to(options.command) catch e {
     return match e {
       BadInput(bad) => report_error(1, bad.describe())
       io.Error(unreadable) => report_error(2, "{unreadable}")
@@ -113,25 +125,10 @@ fn main() -> u8 {
     }
   }
 
-  io.with_stdout(add => {
-    if options.csv {
-      report.write_csv(fleet, view, add)
-    } else {
-      report.write_tables(fleet, view, add)
-    }
-  }) catch e {
-    report_limit(left_out)
-    return report_error(3, "the output is incomplete: {e}")
-  }
-
-  report_limit(left_out)
-  if options.command is :moves(_, asked)
-      and asked.want is some(want)
-      and view is :moves(plan)
-      and plan.machines < want {
-    noun = if plan.machines == 1 { "machine" } else { "machines" }
-    return report_error(4, "the plan reaches only {plan.machines} {noun}, of the {want} wanted")
-  }
-
+  // The limit is reported even for a plan that can't be written, and is no failure.
+  write_error = print(answer, options.csv)
+  if answer.ending.limit_message() is some(message) { io.print_error("stranded: {message}") }
+  if write_error is some(e) { return report_error(3, "the output is incomplete: {e}") }
+  if answer.ending.shortfall_message() is some(message) { return report_error(4, message) }
   0
 }

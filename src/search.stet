@@ -1,5 +1,6 @@
 // Looks for the moves that make room for a size, a step at a time.
 import ./charges { with_guest, without_guest }
+import ./ending { Ending, Shortfall }
 import ./fleet { Cluster, Fleet, Guest }
 import ./hosts { Host }
 import ./names { Name }
@@ -8,8 +9,7 @@ import ./records { GuestRow }
 import ./sizes { MachineSize, Positive }
 import ./vacancy { Vacancy }
 
-// If `max_moves` ended the plan, `left_out` is how many moves the next step has.
-pub data Outcome { plan: Plan, left_out: Int? = none }
+pub data Outcome { plan: Plan, ending: Ending }
 
 // Goes on until there are `want` machines, the next step would pass `max_moves`, or every host is
 // set aside. A step is never cut short, since part of one gains nothing. The next step is looked
@@ -18,13 +18,23 @@ pub fn find_plan(fleet: Fleet, size: MachineSize, want: Int?, max_moves: Positiv
   claim if max_moves is some(most) { result.plan.moves.size <= most }
 
   // The limit is blamed only for a step that wouldn't fit, in a plan that is short of `want`.
-  claim if result.left_out is some(moves) {
+  claim if result.ending.left_out is some(moves) {
     max_moves is some(most) and result.plan.moves.size + moves > most
   }
 
-  claim if result.left_out is not none and want is some(enough) { result.plan.machines < enough }
+  claim if result.ending.left_out is not none and want is some(enough) {
+    result.plan.machines < enough
+  }
 
-  var plan = Plan(fleet, size), turns = Heap<Turn>()
+  // A shortfall is reported just when the plan doesn't reach `want`, and with the plan's own count.
+  claim result.ending.shortfall
+    == if want is some(enough) and result.plan.machines < enough {
+      Shortfall { machines: result.plan.machines, want: enough }
+    } else {
+      none
+    }
+
+  var plan = Plan(fleet, size), turns = Heap<Turn>(), left_out: Int? = none
   movable = movable_guests(fleet.guests)
   var searches = fleet.clusters.map(cluster => Search(cluster, movable, size))
 
@@ -38,7 +48,8 @@ pub fn find_plan(fleet: Fleet, size: MachineSize, want: Int?, max_moves: Positiv
     edit search = searches[turn.cluster_at]
     if search.find_step(turn.source_at, plan) is some(step) {
       if max_moves is some(most) and plan.moves.size + step.moves.size > most {
-        return Outcome { plan, left_out: step.moves.size }
+        left_out = step.moves.size
+        break
       }
 
       plan.add_step(step.source, step.moves) catch broken {
@@ -53,7 +64,8 @@ pub fn find_plan(fleet: Fleet, size: MachineSize, want: Int?, max_moves: Positiv
     if search.next_turn(turn.cluster_at) is some(next) { turns.push(next, goes_before) }
   }
 
-  Outcome { plan }
+  ending = Ending(plan.machines, want, left_out)
+  Outcome { plan, ending }
 }
 
 // The positions of each host's guests that aren't pinned, in the order in which they are tried.
