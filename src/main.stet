@@ -97,7 +97,7 @@ fn answer_to(command: Command) -> Answer {
 }
 
 // Returns the error if the output is incomplete.
-fn print(answer: Answer, as_csv: Bool) -> io.Error? {
+fn write_output(answer: Answer, as_csv: Bool) -> io.Error? {
   io.with_stdout(add => {
     if as_csv {
       report.write_csv(answer.fleet, answer.view, add)
@@ -115,6 +115,16 @@ fn report_error(exit_code: u8, message: Str) -> u8 {
   io.report(exit_code, "stranded: {system.unquoted_line(message)}")
 }
 
+// Prints the answer and any messages about it, and returns the exit code.
+fn print(answer: Answer, as_csv: Bool) -> u8 {
+  // The limit is reported even for a plan that can't be written, and is no failure.
+  write_error = write_output(answer, as_csv)
+  if answer.ending.limit_message() is some(message) { io.print_error("stranded: {message}") }
+  if write_error is some(e) { return report_error(3, "the output is incomplete: {e}") }
+  if answer.ending.shortfall_message() is some(message) { return report_error(4, message) }
+  0
+}
+
 fn main() -> u8 {
   options = read_options() catch e { return cli.report(e) }
   answer = answer_to(options.command) catch e {
@@ -125,10 +135,5 @@ fn main() -> u8 {
     }
   }
 
-  // The limit is reported even for a plan that can't be written, and is no failure.
-  write_error = print(answer, options.csv)
-  if answer.ending.limit_message() is some(message) { io.print_error("stranded: {message}") }
-  if write_error is some(e) { return report_error(3, "the output is incomplete: {e}") }
-  if answer.ending.shortfall_message() is some(message) { return report_error(4, message) }
-  0
+  print(answer, options.csv)
 }

@@ -77,11 +77,10 @@ pub fn Roster.add_guest(edit self, row: GuestRow) {
     }
   }
 
-  if @guests.has(row.guest) {
+  if not @guests.add(row.guest) {
     fail BadRow { message: "guest \"{row.guest}\" is listed twice" }
   }
 
-  @guests.add(row.guest)
   edit member = @hosts.get(row.host) else fail unknown_host(row.host)
   charge(edit member.host, row)
 }

@@ -161,8 +161,9 @@ fn broken_row(file: Str, line: Int) -> BadInput {
 
 // After a stray quote, the csv library may fail on a later line, and for some other reason.
 fn bad_csv(file: Str, text: Str, error: csv.ParseError) -> BadInput {
-  if text.lines().first_items(error.line).find_where(line => leaves_quote_open(line)) is some(at) {
-    return broken_row(file, at + 1)
+  for at, line in text.split('\n') {
+    if at == error.line { break }
+    if leaves_quote_open(line) { return broken_row(file, at + 1) }
   }
 
   BadInput { file, line: error.line, message: "{error.kind.message()}" }
