@@ -1,17 +1,16 @@
 # Stranded Host Capacity
 
-`stranded` reports how much of a server fleet's free capacity can really be sold as virtual
-machines, and why the rest can't. It also plans the moves of guests that would make room.
+A cloud provider's dashboard can show thousands of free cores while customers are refused large
+machines. `stranded` is a command that reports how much of a server fleet's free capacity can really be
+sold as virtual machines, and why the rest can't. It also plans the moves of guests that would make room.
+
+## A first report
+Build the program, and run it on the fleet in [demo/](demo):
 
     stet build -o tmp/stranded
-    tmp/stranded sizes demo                       # compare the sizes, over the whole fleet
-    tmp/stranded clusters demo --size large       # rank the clusters by sellable room
-    tmp/stranded hosts demo --cluster east        # show what fits on each host
-    tmp/stranded hosts demo --csv                 # any report can be CSV
-    tmp/stranded moves demo/crowded --size huge   # plan the moves that make room for a size
+    tmp/stranded sizes demo
 
-`clusters` and `hosts` print a table for each size, unless `--size` picks one. No option may be given
-twice. The first report is:
+It prints a row for each size of machine that is on sale:
 
     Free cores: 364 of 512, on 7 hosts.
     Sizes are alternatives for the same cores, so don't add them. Counts after "machines" are cores.
@@ -34,10 +33,45 @@ total = used + reserved + sellable + stranded. A stranded core gets the first re
 All the free cores of a host under maintenance count as policy. A later reason may apply as well, so
 adding memory doesn't always make the cores under "memory" sellable.
 
+The other reports have the same columns:
+
+    tmp/stranded clusters demo --size large       # rank the clusters by sellable room
+    tmp/stranded hosts demo --cluster east        # show what fits on each host
+    tmp/stranded hosts demo --csv                 # print any report's rows as CSV, with no opening lines
+
+`clusters` and `hosts` print a table for each size, unless `--size` picks one. No option may be given
+twice.
+
+## Writing a fleet
+A fleet is a folder with four CSV files, so an easy way to start is to copy those in [demo/](demo). Each
+file needs its header, even if it has no rows, and its last line must end with a line ending. Columns
+may be in any order, and extra ones are ignored. Numbers are whole.
+
+| File | Columns | Example |
+|-|-|-|
+| hosts.csv | `host,cluster,cores,memory_mib,disk_gib,reserve_percent` | `e1,east,32+32,131072+131072,2000,10` |
+| guests.csv | `guest,host,socket,cores,memory_mib,disk_gib` | `web-1,e1,0,20,81920,200` |
+| maintenance.csv | `host,reason` | `e3,firmware update` |
+| sizes.csv | `size,sockets,cores,memory_mib,disk_gib` | `huge,2,64,262144,800` |
+
+- A host's `cores` and `memory_mib` have one number for each socket, joined by `+`. It keeps
+  `reserve_percent` of its cores, memory and disk free for failures, rounded up.
+- **Each guest needs a name that is unique over the whole fleet,** such as its id. Two guests with one
+  name stop every command, even if they are on different hosts.
+- A guest's `socket` counts from 0. One that spans sockets lists them, and what it uses on each, as
+  in `db-1,w1,0+1,8+8,32768+32768,500`.
+- guests.csv may also have a column `pinned`, holding `yes`, `no` or nothing. A plan never moves a guest
+  that has `yes` there.
+- A row of maintenance.csv, which is called a mark, takes its host off sale.
+- A size takes equal parts of its cores and memory from exactly `sockets` different sockets of one host.
+
+A mistake, such as a name that is listed twice or a guest or a mark on an unknown host, stops the
+command with a message that names the file and the line. [The fine print](#the-fine-print) has the rest.
+
 ## Making room
 `stranded moves FOLDER --size NAME [--want N] [--max-moves N] [--cluster NAME] [--csv]` prints a plan,
 and changes no file. The fleet in [demo/crowded/](demo/crowded) has 168 free cores, and no room for a
-huge machine:
+huge machine. `tmp/stranded moves demo/crowded --size huge` prints this plan for it:
 
     The plan has 2 moves. 1 guest is pinned.
 
@@ -82,43 +116,48 @@ step that was left out, before any message about `--want`:
 
     stranded: --max-moves ended the plan: the next step needs 2 moves
 
-## Input
-A fleet is a folder with four CSV files, like [demo/](demo). Each needs its header, even if it has no
-rows. Columns may be in any order, and extra ones are ignored, even if they share a heading. A column that
-the command reads is refused if it appears twice. Numbers are whole, up to 4,294,967,295.
-The folder may be a link, but a file in it can't be a link to somewhere outside it.
+## What to watch for
+- **A file that is cut exactly between rows can't be detected.** It gives a report without the lost rows,
+  which oversells if they were guests or marks.
+- **Only the heading `pinned` pins a guest.** Any other, such as `pin` or `is_pinned`, is an extra column.
+  The only sign is "0 guests are pinned" at the top of a plan, which `--csv` leaves out.
+- **Look-alike letters of different alphabets stay different,** such as a Latin and a Cyrillic `e`. So they
+  can double a host or split a cluster with no warning.
+- **The reserve may be unable to hold any guest.** It's counted over the whole host, so once the machines
+  are sold, its cores may be on one socket and its memory on another.
+- **`clusters --csv` and `sizes --csv` don't show that guests already use part of a reserve.** The tables
+  say so in their opening lines, and `hosts` has a note on each such host, with or without `--csv`.
+- **`--csv` doesn't escape a name that looks like a formula,** such as `=1+1`. That matters if customers
+  name their guests and operators open plans in a spreadsheet.
+- **A plan may not spell a guest as guests.csv does,** since names are printed in their plain spelling,
+  which is described below. A script that migrates by exact name wouldn't find a guest whose name has an
+  invisible character, such as U+200C, which is ordinary in Persian.
 
-| File | Columns | Example |
-|-|-|-|
-| hosts.csv | `host,cluster,cores,memory_mib,disk_gib,reserve_percent` | `e1,east,32+32,131072+131072,2000,10` |
-| guests.csv | `guest,host,socket,cores,memory_mib,disk_gib` | `web-1,e1,0,20,81920,200` |
-| maintenance.csv | `host,reason` | `e3,firmware update` |
-| sizes.csv | `size,sockets,cores,memory_mib,disk_gib` | `huge,2,64,262144,800` |
-
+## The fine print
+### Rows and headings
 - A row is one line. A quoted cell may hold commas and doubled quotes, but a line break in any cell or
   heading is refused, since two stray quotes, such as ditto marks, would make one row of several.
-- Every file must end with a line ending, LF or CR LF, or it's refused as possibly cut short. Some
-  spreadsheets' exports need one added. A file that is cut exactly between rows can't be detected: it
-  gives a report without the lost rows.
-- A host's `cores` and `memory_mib` have one number for each socket, joined by `+`. It keeps
-  `reserve_percent` of its cores, memory and disk free for failures, rounded up.
-- A guest's `socket` counts from 0. One that spans sockets lists them, and what it uses on each, as
-  in `db-1,w1,0+1,8+8,32768+32768,500`. One that names a socket twice, as in `0+0`, is charged for
-  both parts there, and for its disk once.
-- guests.csv may have a column `pinned`, holding `yes`, `no` or nothing. `moves` refuses any other
-  value, or a second such column, and the other commands ignore them. `moves` also refuses a heading
-  that differs from `pinned` only in case, invisible characters or unusual spaces around it, such as
-  `Pinned`. Any other heading, such as `pin`, is an extra column, so it pins nothing.
-- Names that differ only in invisible characters, in the kind of space, in spaces around them or in how
-  an accent was typed are the same name. A control character that Unicode counts as white space, such as
-  a tab, is a kind of space. Every other one (U+0000 to U+001F and U+007F to U+009F) is invisible.
+- A file that doesn't end with LF or CR LF is refused as possibly cut short. Some spreadsheets' exports
+  need a line ending added.
+- A number may be at most 4,294,967,295.
+- A guest that names a socket twice, as in `0+0`, is charged for both parts there, and for its disk once.
+- Extra columns may share a heading, but a column that the command reads is refused if it appears twice.
+- Only `moves` reads `pinned`, so only it refuses another value there, or a second such column. It also
+  refuses a heading that differs from `pinned` only in case, invisible characters or unusual spaces
+  around it, such as `Pinned`.
+
+### Names
+- A name, in a file or on the command line, is read and printed in its plain spelling. Invisible
+  characters and the spaces around it are dropped, any kind of space inside it becomes an ordinary one,
+  and accents are joined to their letters (NFC). Names with the same plain spelling are the same name.
+- A control character that Unicode counts as white space, such as a tab, is a kind of space. Every other
+  one (U+0000 to U+001F and U+007F to U+009F) is invisible.
 - Two hosts, or two clusters, that differ only in case (by Unicode's simple case folding) are refused.
   Guests and sizes may differ that way. A guest, a mark, `--cluster` and `--size` need the exact case.
-  Look-alike letters of different alphabets, such as a Latin and a Cyrillic `e`, stay different, so
-  they can still double a host or split a cluster with no warning.
-- A size takes equal parts of its cores and memory from exactly `sockets` different sockets of one host.
 
 ### Publishing an export
+The fleet's folder may be a link, but a file in it can't be a link to somewhere outside it.
+
 Write each export into a new folder. When all four files are complete, switch a link to it in one step:
 
     ln -s export-0107 next && mv -T next current
@@ -140,7 +179,8 @@ still printed, and standard error says how many machines it reaches. A closed pi
 ends it quietly with 141.
 
 ## What is proved, and what is tested
-Proved for any four files that are accepted (src/listing.stet and src/rows.stet have the definitions):
+These rules are proved for any four files that are accepted, even those that repeat an extra heading
+(src/listing.stet and src/rows.stet have the definitions):
 - Each listed host is in exactly one cluster, the one that its row names, with the sockets, disk and
   reserve of that row. There are no other hosts, and the sizes are exactly those listed.
 - Each guest is charged once, to the host and the sockets that it names. Each mark reaches its host.
@@ -150,7 +190,7 @@ Proved for any four files that are accepted (src/listing.stet and src/rows.stet 
   names a host or a socket that isn't there, and no guests exceed their host.
 - No two hosts, and no two clusters, differ only in case.
 
-Proved for every host and size (src/rules.stet has the definitions):
+These are proved for every host and size (src/rules.stet has the definitions):
 - Used, reserved, sellable and stranded cores add up exactly to the total, and none is negative.
 - The machines that a host is said to sell can all be placed on it at once. Each gets as many different
   sockets as its size says, memory on those same sockets, and its disk.
@@ -167,11 +207,13 @@ Proved for every host and size (src/rules.stet has the definitions):
 - The ranking has every cluster with its totals, never puts one with less to sell above one with
   more, and breaks ties by name.
 
-Proved for every plan (src/search.stet): it never has more moves than `--max-moves`. The limit is blamed
-only for a number of moves that wouldn't fit, and never once `--want` is met.
+It's proved that no plan has more moves than `--max-moves` (src/search.stet). The limit is blamed only
+for a number of moves that wouldn't fit, and never once `--want` is met. A plan is found to fall short
+just when its count of machines is below `--want`.
 
-Checked on every run, for each step of a plan (src/plan.stet and src/safety.stet). It's proved that a
-step that passes the checks keeps these rules. One that failed would end the run with no plan printed.
+The next rules are checked on every run, for each step of a plan (src/plan.stet and src/safety.stet).
+It's proved that a step that passes the checks keeps them. One that failed would end the run with no plan
+printed.
 - No guest moves twice or leaves its cluster, no pinned guest moves, and no host under maintenance
   gives or takes one.
 - A guest fits its new host and sockets, and that host still has its reserve of each resource that
@@ -183,31 +225,35 @@ step that passes the checks keeps these rules. One that failed would end the run
 
 The proofs start from rows, as the csv library reads them, and stop at the counts. They don't show
 that a run finishes, and an overflow is checked at run time. These are only tested:
-- Before the rows: reading the options, such as `--max-moves`, opening the right files, checking
-  headers, and turning cells such as `32+32` into numbers.
-- That emptying a repeated extra heading, which is done first, leaves the rest of the header as it was.
-  It's proved to keep the text above and below that line.
+- The work before the rows, which is reading the options, opening the right files, refusing a missing or
+  repeated column, and turning cells such as `32+32` into numbers.
 - That the four files come from one folder. Every command is run with two exports swapped before each
   of its file operations, and swapped back before each later one.
 - Which guests are pinned, and which spellings are the same name. The rules above take both as given,
   so a guest whose pin wasn't read can move, and a host under two spellings can count twice.
 - That valid input is accepted, and the message and exit code for input that isn't.
-- After the counts: which hosts and sizes a command reports on, the order of clusters in `hosts`, the
-  opening lines and notes, a plan's step numbers and its table of sizes before and after, and printing
-  each number in its column.
-- The search for a plan: that it chooses the hosts, guests and sockets described above, keeps a guest's
+- The work after the counts, which is choosing the hosts and sizes to report on, the order of clusters in
+  `hosts`, the opening lines and notes, a plan's step numbers, its table of sizes before and after, its
+  messages and exit code, and printing each number in its column.
+- That the search for a plan chooses the hosts, guests and sockets described above, keeps a guest's
   parts together or apart, stops when it should, and never proposes a step that fails a check.
 - That a limited plan is the start of the full one, and has as many of its steps as fit. That the line
   about the limit is printed just when the full plan is longer, with the length of its next step.
 
 All three reports, as tables and as CSV, are compared with a plain model that tries every placement,
-on 170 small fleets. The built program is tested on 20,000 hosts. A report on 200,000 hosts,
-1.9 million guests and 8 sizes took 2 to 5 seconds and 300 MB.
+on 170 small fleets. The built program is tested on 20,000 hosts.
 
 Plans are compared with the same model on 400 small fleets, and 200 more plans are replayed through
 `hosts` a move at a time. Another 200 fleets are planned at every limit and compared with the model and
 the full plan, and 200 limited plans are replayed.
 
-A full plan for 20,000 hosts in clusters of 100 took about a second with 290,000 guests, and 3 to 6
-seconds and about 800 MB at most with 1.2 to 1.6 million. Time grows with the size of a cluster: the
-same 20,000 hosts and 290,000 guests in one cluster took about a minute.
+## Time and memory
+A report on 200,000 hosts, 1.9 million guests and 8 sizes took 2 to 5 seconds and about 320 MB. A file that
+repeats an extra heading is held twice while it's read.
+
+A plan's memory grows with the number of guests. For 20,000 hosts in clusters of 100, a full plan took
+about a second with 290,000 guests. It took 3 to 6 seconds and up to 1.0 GB with about 1.5 million guests,
+and up to 8 seconds and 1.5 to 1.7 GB with 3.1 million.
+
+**One very large cluster takes minutes to plan.** With all 20,000 hosts in one cluster, a plan took about a
+minute with 290,000 guests, and over six minutes with 1.5 million.
